@@ -1,6 +1,4 @@
-fn fraction(top: Int, bottom: Int) -> Ratio {
-  Ratio.whole(top).divided_by(Ratio.whole(bottom)) else panic("the test divided by zero")
-}
+import ./helpers { fraction }
 
 expect fraction(1, 10).plus(fraction(2, 10)).equals(fraction(3, 10))
 expect fraction(1, 3).minus(fraction(1, 2)).equals(fraction(1, -6))
