@@ -23,7 +23,7 @@ pub fn Ratio.new(numerator: Integer, denominator: Nat) -> Ratio {
 pub fn Ratio.whole(number: Int) -> Ratio { Ratio(Integer.from_int(number), Nat.from_u64(1)) }
 
 pub fn Ratio.is_zero(self) -> Bool { @numerator.is_zero() }
-pub fn Ratio.is_negative(self) -> Bool { @numerator.negative }
+pub fn Ratio.is_negative(self) -> Bool { @numerator.compare(Integer.from_int(0)) < 0 }
 pub fn Ratio.negated(self) -> Ratio { Ratio(@numerator.neg(), @denominator) }
 pub fn Ratio.abs(self) -> Ratio { Ratio(@numerator.abs(), @denominator) }
 
