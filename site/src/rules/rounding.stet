@@ -1,0 +1,108 @@
+// Rounds an exact number to the nearest one that can be stored, with ties going to the even one.
+import big { Nat }
+import ./float { Float, Format }
+import ./ratio { Ratio }
+
+part proofs/rounding
+
+// Where a number lies on the way from its inner neighbor, which is nearer to zero, to its outer
+// one.
+pub type Place = on_inner | before_halfway | halfway | past_halfway
+
+pub data Rounding { exact: Ratio, inner: Float, place: Place, stored: Float }
+
+pub fn Rounding.outer(self) -> Float { @inner.next() }
+pub fn Rounding.overflowed(self) -> Bool { @stored.is_infinite() }
+pub fn Rounding.underflowed(self) -> Bool { @stored.is_zero() and not @exact.is_zero() }
+
+// To keep to whole numbers, the claims measure in units, multiplied by the exact denominator.
+spec fn position(exact: Ratio, format: Format) -> Int {
+  exact.top() * big.power(2, format.unit_halvings())
+}
+
+spec fn distance(float: Float, exact: Ratio) -> Int {
+  (float.signed_size() * exact.bottom() - position(exact, float.format)).abs()
+}
+
+// No number that can be stored is nearer, and if a different one is as near, this one is even.
+pub spec fn is_nearest(stored: Float, exact: Ratio) -> Bool {
+  every other: Float {
+    if other.format == stored.format and other.is_finite() { beats(stored, other, exact) }
+  }
+}
+
+spec fn beats(stored: Float, other: Float, exact: Ratio) -> Bool {
+  other.signed_size() == stored.signed_size()
+    or distance(stored, exact) < distance(other, exact)
+    or distance(stored, exact) == distance(other, exact) and stored.is_even()
+}
+
+// An exact zero has no sign of its own, so the caller says which zero to store.
+pub fn round(exact: Ratio, format: Format, is_zero_negative: Bool = false) -> Rounding {
+  spec reach = position(exact, format).abs()
+  spec last_gap_ends = format.largest().size() + format.infinity().size()
+  claim result.exact == exact and result.stored.format == format and not result.stored.is_nan()
+  claim result.overflowed() or is_nearest(result.stored, exact)
+
+  // Overflow starts half a gap past the largest number, and underflow at half of the smallest.
+  claim result.overflowed() == (2 * reach >= last_gap_ends * exact.bottom())
+  claim result.underflowed() == (0 < 2 * reach <= exact.bottom())
+
+  // Whatever else is lost, a number never changes its sign.
+  claim if exact.top() != 0 { result.stored.is_negative == (exact.top() < 0) }
+
+  is_negative = if exact.is_zero() { is_zero_negative } else { exact.is_negative() }
+  top = exact.numerator.magnitude.shl(format.unit_halvings())
+  (inner, place, stored) = round_units(top, exact.denominator, format.zero(is_negative))
+  proof nearest_with_sign(stored, exact)
+  Rounding { exact, inner, place, stored }
+}
+
+// Rounds a size of `top / bottom` units. The results take their format and their sign from `zero`.
+fn round_units(top: Nat, bottom: Nat, zero: Float) -> (Float, Place, Float) {
+  proved require bottom.value() > 0
+  claim result.2.format == zero.format and result.2.is_negative == zero.is_negative
+  claim is_rounded(result.2, top.value(), bottom.value())
+
+  whole_units = (top.div_rem(bottom) else never).quotient
+  inner = truncate(whole_units, zero)
+  place = place_after(inner, top, bottom)
+  goes_out = place == :past_halfway or place == :halfway and not inner.is_even()
+  stored = if goes_out { inner.next() } else { inner }
+  proof nearer_neighbor_is_rounded(inner, stored, top.value(), bottom.value())
+  (inner, place, stored)
+}
+
+// Returns the largest finite number that's no more than this many units.
+fn truncate(units: Nat, zero: Float) -> Float {
+  claim result.format == zero.format and result.is_negative == zero.is_negative
+  claim result.is_finite() and result.size() <= units.value()
+  claim units.value() < result.next().size() or result.next().is_infinite()
+
+  format = zero.format
+  scale = max(units.bit_length() - format.precision_bits, 0)
+  if scale >= format.special_scale() {
+    proof past_largest(format, units.value(), units.bit_length())
+    return Float { ..format.largest(), is_negative: zero.is_negative }
+  }
+
+  proof kept_digits(format, units.value(), units.bit_length())
+  digits = Int(units.shr(max(scale - 1, 0)).to_u64() else never)
+  Float {
+    ..zero,
+    scale,
+    fraction: if scale == 0 { digits } else { digits - format.fraction_count() },
+  }
+}
+
+fn place_after(inner: Float, top: Nat, bottom: Nat) -> Place {
+  start = inner.units().mul(bottom)
+  end = inner.next().units().mul(bottom)
+  if top.compare(start) == 0 { return :on_inner }
+
+  match top.add(top).compare(start.add(end)) {
+    -1 => :before_halfway
+    0 => :halfway
+    else => :past_halfway
+  }
+}
