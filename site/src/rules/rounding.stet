@@ -25,7 +25,7 @@ spec fn distance(float: Float, exact: Ratio) -> Int {
 }
 
 // No number that can be stored is nearer, and if a different one is as near, this one is even.
-pub spec fn is_nearest(stored: Float, exact: Ratio) -> Bool {
+spec fn is_nearest(stored: Float, exact: Ratio) -> Bool {
   every other: Float {
     if other.format == stored.format and other.is_finite() { beats(stored, other, exact) }
   }
@@ -37,16 +37,20 @@ spec fn beats(stored: Float, other: Float, exact: Ratio) -> Bool {
     or distance(stored, exact) == distance(other, exact) and stored.is_even()
 }
 
+// These are the rules of rounding. Overflow starts half a gap past the largest number, and
+// underflow at half of the smallest.
+pub spec fn Rounding.is_correct(self, format: Format) -> Bool {
+  reach = position(@exact, format).abs()
+  last_gap_ends = format.largest().size() + format.infinity().size()
+  @stored.format == format
+    and (@overflowed() or @stored.is_finite() and is_nearest(@stored, @exact))
+    and @overflowed() == (2 * reach >= last_gap_ends * @exact.bottom())
+    and @underflowed() == (0 < 2 * reach <= @exact.bottom())
+}
+
 // An exact zero has no sign of its own, so the caller says which zero to store.
 pub fn round(exact: Ratio, format: Format, is_zero_negative: Bool = false) -> Rounding {
-  spec reach = position(exact, format).abs()
-  spec last_gap_ends = format.largest().size() + format.infinity().size()
-  claim result.exact == exact and result.stored.format == format and not result.stored.is_nan()
-  claim result.overflowed() or is_nearest(result.stored, exact)
-
-  // Overflow starts half a gap past the largest number, and underflow at half of the smallest.
-  claim result.overflowed() == (2 * reach >= last_gap_ends * exact.bottom())
-  claim result.underflowed() == (0 < 2 * reach <= exact.bottom())
+  claim result.exact == exact and result.is_correct(format)
 
   // Whatever else is lost, a number never changes its sign.
   claim if exact.top() != 0 { result.stored.is_negative == (exact.top() < 0) }

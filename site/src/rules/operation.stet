@@ -1,0 +1,80 @@
+// One operation on two stored numbers. It's worked out exactly, and then rounded once.
+import ./float { Float }
+import ./ratio { Ratio }
+import ./rounding { Rounding }
+
+pub table Operation | symbol: Str | label: Str | result_name: Str {
+  add               | "+"         | "Add"      | "sum"
+  subtract          | "−"         | "Subtract" | "difference"
+  multiply          | "×"         | "Multiply" | "product"
+  divide            | "÷"         | "Divide"   | "quotient"
+}
+
+// Returns none for a division by zero.
+pub fn Operation.exactly(self, left: Ratio, right: Ratio) -> Ratio? {
+  match self {
+    :add => left.plus(right)
+    :subtract => left.minus(right)
+    :multiply => left.times(right)
+    :divide => left.divided_by(right)
+  }
+}
+
+// When there's no exact number to round, IEEE 754's rules give an infinity or NaN.
+pub type Outcome = rounded(Rounding) | by_rule(Float)
+
+pub fn Outcome.stored(self) -> Float {
+  match self {
+    :rounded(step) => step.stored
+    :by_rule(float) => float
+  }
+}
+
+pub fn Operation.perform(self, left: Float, right: Float) -> Outcome {
+  claim if left.is_finite() and right.is_finite() and not @divides_by_zero(right) {
+    result is :rounded(step)
+      and some(step.exact) == @exactly(left.value(), right.value())
+      and step.is_correct(left.format)
+  }
+
+  // A division by zero never passes for an ordinary number.
+  claim if @divides_by_zero(right) { not result.stored().is_finite() }
+
+  format = left.format
+  is_negative = @special_sign(left, right)
+  if @has_no_answer(left, right) { return :by_rule(format.nan()) }
+  if self == :divide and right.is_infinite() {
+    return :rounded(rounding.round(Ratio.whole(0), format, is_zero_negative: is_negative))
+  }
+
+  if left.is_infinite() or right.is_infinite() or @divides_by_zero(right) {
+    return :by_rule(format.infinity(is_negative))
+  }
+
+  exact = @exactly(left.value(), right.value()) else panic("the divisor isn't zero")
+  :rounded(rounding.round(exact, format, is_zero_negative: is_negative))
+}
+
+pub fn Operation.divides_by_zero(self, right: Float) -> Bool { self == :divide and right.is_zero() }
+
+fn Operation.has_no_answer(self, left: Float, right: Float) -> Bool {
+  if left.is_nan() or right.is_nan() { return true }
+
+  both_infinite = left.is_infinite() and right.is_infinite()
+  match self {
+    :add => both_infinite and left.is_negative != right.is_negative
+    :subtract => both_infinite and left.is_negative == right.is_negative
+    :multiply => left.is_infinite() and right.is_zero() or left.is_zero() and right.is_infinite()
+    :divide => both_infinite or left.is_zero() and right.is_zero()
+  }
+}
+
+// Whether the result is negative, supposing that it's infinite or exactly zero.
+fn Operation.special_sign(self, left: Float, right: Float) -> Bool {
+  if self is :multiply | :divide { return left.is_negative != right.is_negative }
+
+  adds_negative = right.is_negative != (self == :subtract)
+  if left.is_infinite() { return left.is_negative }
+  if right.is_infinite() { return adds_negative }
+  left.is_negative and adds_negative
+}
