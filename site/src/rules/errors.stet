@@ -1,0 +1,71 @@
+// Splits the error of a calculation into what the inputs brought and what the operation added.
+import ./calculation { Calculation }
+import ./ratio { Ratio }
+import ./rounding { Rounding }
+
+// Each error is what the computer has, minus what it should have. So a positive one is too high.
+pub type Error = exact(Ratio) | infinite | unmeasurable
+
+pub data Errors { input: Error, operation: Error, total: Error }
+
+pub fn of_rounding(step: Rounding) -> Error {
+  if step.overflowed() { :infinite } else { :exact(step.stored.value().minus(step.exact)) }
+}
+
+spec fn is_difference(error: Ratio, has: Ratio, wanted: Ratio) -> Bool {
+  error.top() == has.top() * wanted.bottom() - wanted.top() * has.bottom()
+    and error.bottom() == has.bottom() * wanted.bottom()
+}
+
+spec fn add_up(a: Ratio, b: Ratio, total: Ratio) -> Bool {
+  total.is_worth(a.top() * b.bottom() + b.top() * a.bottom(), a.bottom() * b.bottom())
+}
+
+proof fn differences_add_up(
+  start: Ratio,
+  middle: Ratio,
+  end: Ratio,
+  a: Ratio,
+  b: Ratio,
+  total: Ratio,
+) {
+  require is_difference(a, middle, start), is_difference(b, end, middle)
+  require is_difference(total, end, start)
+  claim add_up(a, b, total)
+
+  spec square = middle.bottom() * middle.bottom()
+  prove a.bottom() * b.bottom() == total.bottom() * square
+  prove a.top() * b.bottom() + b.top() * a.bottom() == total.top() * square
+}
+
+pub fn split(done: Calculation) -> Errors {
+  claim if done.true_answer is some(wanted)
+      and done.outcome is :rounded(step)
+      and not step.overflowed() {
+    result.input is :exact(input)
+      and result.operation is :exact(added)
+      and result.total is :exact(total)
+      and total == done.answer().value().minus(wanted)
+      and added == done.answer().value().minus(step.exact)
+      and add_up(input, added, total)
+  }
+
+  wanted = done.true_answer else return without_rounding(:unmeasurable)
+  :rounded(step) = done.outcome
+    else return without_rounding(if done.answer().is_nan() { :unmeasurable } else { :infinite })
+
+  input = step.exact.minus(wanted)
+  if step.overflowed() {
+    return Errors { input: :exact(input), operation: :infinite, total: :infinite }
+  }
+
+  stored = step.stored.value()
+  (added, total) = (stored.minus(step.exact), stored.minus(wanted))
+  proof differences_add_up(wanted, step.exact, stored, input, added, total)
+  Errors { input: :exact(input), operation: :exact(added), total: :exact(total) }
+}
+
+// The operation had no exact result to round, so there's nothing to measure its own error from.
+fn without_rounding(error: Error) -> Errors {
+  Errors { input: error, operation: :unmeasurable, total: error }
+}
