@@ -1,0 +1,10 @@
+import ./helpers { fraction, number }
+
+expect ["0", "1", "9.99", "10", "0.1", "-0.099"].map(text => magnitude(number(text)))
+  == [0, 0, 0, 1, -1, -2]
+
+expect scientific(number("-0.000000044408")) == "−4.44 × 10⁻⁸"
+expect scientific(number("9996e20")) == "1.00 × 10²⁴"
+expect scientific(fraction(5, 3)) == "1.67"
+expect scientific(number("0")) == "0.00"
+expect power(2, -1074) == "2⁻¹⁰⁷⁴" and power(2, 0) == "2⁰"

@@ -1,0 +1,15 @@
+dl {
+  display: grid;
+  grid-template-columns: max-content minmax(0, 1fr);
+  gap: 0.25rem 1.5rem;
+  align-items: baseline;
+  margin: 0;
+}
+
+dt { color: var(--muted-foreground); }
+dd { margin: 0; font-size: 2rem; line-height: 1.25; }
+
+@media (max-width: 40rem) {
+  dl { grid-template-columns: minmax(0, 1fr); }
+  dd { font-size: 1.5rem; }
+}

@@ -1,0 +1,47 @@
+// Every number on the page is drawn by one of these, with all of its digits.
+import ../rules/float { Float }
+import ../rules/notation
+import ../rules/ratio { Ratio }
+import ../rules/rough
+
+// From this power of ten on, a person would have to count zeros to see a number's size.
+const hard_to_read_magnitude = 7
+
+// With `has_hint`, a number that's hard to take in is followed by its rough size.
+pub view Exact(number: Ratio, has_hint: Bool = false) {
+  live written = notation.write(number)
+
+  <span class="exact">
+    if @written.digits is :repeating(whole, places, cycle) {
+      // The hidden brackets keep the meaning for a screen reader, or when the number is copied.
+      "{@written.sign()}{whole}.{places}"
+      <span class="bracket">"("</span>
+      <span class="cycle" title="These digits repeat forever">{cycle}</span>
+      <span class="bracket">")"</span>
+    } else {
+      {@written.text()}
+    }
+  </span>
+  if has_hint and (@written.digits is :fraction(_, _) or is_extreme(number)) {
+    " " <span class="hint">"(about {rough.scientific(number)})"</span>
+  } else if has_hint and @written.digits is :repeating(_, _, _) {
+    " " <span class="hint">"(repeating)"</span>
+  }
+}
+
+pub view Stored(float: Float, has_hint: Bool = false) {
+  if float.is_finite() and not float.is_zero() {
+    <Exact number={float.value()} has_hint={has_hint}/>
+  } else {
+    <span class="exact">{stored_text(float)}</span>
+  }
+}
+
+pub fn stored_text(float: Float) -> Text {
+  sign = if float.is_negative { "−" } else { "" }
+  if float.is_nan() { return "NaN" }
+  if float.is_infinite() { return "{sign}∞" }
+  "{sign}{notation.text(float.value().abs())}"
+}
+
+pub fn is_extreme(number: Ratio) -> Bool { rough.magnitude(number).abs() >= hard_to_read_magnitude }
