@@ -32,7 +32,7 @@ test "a preset moves the sliders, and moving one leaves the preset" {
   expect tab.texts(css("#stored-answer")) == ["0.3125"]
   expect tab.count(css(".presets [aria-pressed=true]")) == 0
   expect tab.is_visible("With 1 for the sign, that's 6 bits.")
-  expect tab.is_visible("Reaches from about 6.25 × 10⁻² to 1.40 × 10¹")
+  expect tab.is_visible("From 0.0625 to 14")
   expect tab.is_visible("Gets from 1 to 2 in 4 steps")
 }
 

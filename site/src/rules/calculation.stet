@@ -81,8 +81,3 @@ fn Calculation.has_event(self, event: Event) -> Bool {
     :not_a_number => @answer().is_nan()
   }
 }
-
-// What the computer would store if the true answer were typed in, rather than calculated.
-pub fn Calculation.best_possible(self) -> Float? {
-  rounding.round(try @true_answer, @format()).stored
-}

@@ -1,4 +1,4 @@
-import ./helpers { bits, double, work_out }
+import ./helpers { bits, work_out }
 
 expect work_out("0.1 + 0.2").events() == []
 expect work_out("1 − 1").events() == []
@@ -14,8 +14,3 @@ expect work_out("1 ÷ 1e-9").events() == [:underflow(:second), :division_by_zero
 expect work_out("300 − 300").events() == [:overflow(:first), :overflow(:second), :not_a_number]
 
 expect bits(work_out("1 ÷ -0").answer()) == "1 1111 000"
-
-test "a tenth plus two tenths isn't what three tenths is stored as" {
-  done = work_out("0.1 + 0.2", format: double)
-  expect done.best_possible()?.next() == some(done.answer())
-}

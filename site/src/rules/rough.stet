@@ -1,5 +1,14 @@
 // Short, approximate forms of a number. They go beside an exact value that's hard to take in.
+import ./notation
 import ./ratio { Ratio }
+
+const longest_brief_number = 11
+
+// Writes a short number exactly, and says that a long one is approximate.
+pub fn brief(number: Ratio) -> Text {
+  exact = notation.text(number)
+  if exact.char_count() <= longest_brief_number { exact } else { "about {scientific(number)}" }
+}
 
 // Returns the power of ten of the number's first digit.
 pub fn magnitude(number: Ratio) -> Int {

@@ -9,6 +9,9 @@ dl {
 dt { color: var(--muted-foreground); }
 dd { margin: 0; font-size: 2rem; line-height: 1.25; }
 
+dl.long dd { font-size: 1.15rem; }
+mark { border-radius: 0.2rem; background: var(--destructive-soft); color: var(--destructive); }
+
 @media (max-width: 40rem) {
   dl { grid-template-columns: minmax(0, 1fr); }
   dd { font-size: 1.5rem; }

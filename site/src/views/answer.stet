@@ -1,10 +1,19 @@
 // The computer's answer, beside the true one.
 import ../rules/calculation { Calculation }
+import ../rules/notation
+import ../rules/verdict { Verdict }
+import ./events { Events }
 import ./numbers { Exact, Stored }
 
+// An answer with more characters than this is set in smaller type.
+const longest_headline = 26
+
 pub view Answer(done: Calculation) {
+  live is_long = numbers.stored_text(done.answer()).size > longest_headline
+    or done.true_answer is some(wanted) and notation.text(wanted).size > longest_headline
+
   <section id="answer" aria-label="The answer">
-    <dl>
+    <dl class.long={@is_long}>
       <dt>"The true answer"</dt>
       <dd id="true-answer">
         if done.true_answer is some(wanted) {
@@ -14,7 +23,35 @@ pub view Answer(done: Calculation) {
         }
       </dd>
       <dt>"The computer's"</dt>
-      <dd id="stored-answer"><Stored float={done.answer()} has_hint={true}/></dd>
+      <dd id="stored-answer"><MarkedAnswer done={done}/></dd>
     </dl>
+    <Events done={done}/>
+    if verdict.judge(done) is some(found) { <Comment found={found}/> }
   </section>
+}
+
+view MarkedAnswer(done: Calculation) {
+  answer = done.answer()
+
+  if done.true_answer is some(wanted) and answer.is_finite() and not answer.is_zero() {
+    (right, wrong) = verdict.cut_at_first_wrong_digit(answer.value(), wanted)
+    <span class="exact">{right}<mark title="The digits go wrong from here">{wrong}</mark></span>
+    <numbers.Hint number={answer.value()}/>
+  } else {
+    <Stored float={answer} has_hint={true}/>
+  }
+}
+
+view Comment(found: Verdict) {
+  <p id="verdict">
+    match found {
+      :right => "Exactly right. Both numbers and the answer fit in these bits."
+      :lucky => "Exactly right, although an input had to be rounded. Its error didn't reach the answer."
+      :nearest => "That's not exact, but these bits can't get any nearer."
+      :missed(best) => {
+        "Stored directly, the true answer would become " <Stored float={best} has_hint={true}/>
+        ". So a program that compares the two finds that they aren't equal."
+      }
+    }
+  </p>
 }

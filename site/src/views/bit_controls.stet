@@ -5,8 +5,8 @@ import ../rules/rough
 
 pub view BitControls(edit scale: ScaleBits, edit precision: PrecisionBits) {
   live format = Format { scale_bits: @scale, precision_bits: @precision }
-  live smallest = rough.scientific(@format.smallest().value())
-  live largest = rough.scientific(@format.largest().value())
+  live smallest = rough.brief(@format.smallest().value())
+  live largest = rough.brief(@format.largest().value())
 
   <section class="stack">
     <label class="scale">
@@ -18,7 +18,7 @@ pub view BitControls(edit scale: ScaleBits, edit precision: PrecisionBits) {
         max={float.max_scale_bits}
         value={edit @scale}
       />
-      <small>"Reaches from about " <span>{@smallest}</span> " to " <span>{@largest}</span></small>
+      <small>"From " <span>{@smallest}</span> " to " <span>{@largest}</span></small>
     </label>
     <label class="precision">
       <span>"Precision" <b>{@precision.with_noun("bit", "bits")}</b></span>

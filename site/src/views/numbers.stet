@@ -1,4 +1,4 @@
-// Every number on the page is drawn by one of these, with all of its digits.
+// Draws a number with all of its digits.
 import ../rules/float { Float }
 import ../rules/notation
 import ../rules/ratio { Ratio }
@@ -7,7 +7,6 @@ import ../rules/rough
 // From this power of ten on, a person would have to count zeros to see a number's size.
 const hard_to_read_magnitude = 7
 
-// With `has_hint`, a number that's hard to take in is followed by its rough size.
 pub view Exact(number: Ratio, has_hint: Bool = false) {
   live written = notation.write(number)
 
@@ -22,9 +21,16 @@ pub view Exact(number: Ratio, has_hint: Bool = false) {
       {@written.text()}
     }
   </span>
-  if has_hint and (@written.digits is :fraction(_, _) or is_extreme(number)) {
+  if has_hint { <Hint number={number}/> }
+}
+
+// Follows a number that's hard to take in with its rough size, or says that it repeats.
+pub view Hint(number: Ratio) {
+  digits = notation.write(number).digits
+
+  if digits is :fraction(_, _) or rough.magnitude(number).abs() >= hard_to_read_magnitude {
     " " <span class="hint">"(about {rough.scientific(number)})"</span>
-  } else if has_hint and @written.digits is :repeating(_, _, _) {
+  } else if digits is :repeating(_, _, _) {
     " " <span class="hint">"(repeating)"</span>
   }
 }
@@ -43,5 +49,3 @@ pub fn stored_text(float: Float) -> Text {
   if float.is_infinite() { return "{sign}∞" }
   "{sign}{notation.text(float.value().abs())}"
 }
-
-pub fn is_extreme(number: Ratio) -> Bool { rough.magnitude(number).abs() >= hard_to_read_magnitude }
