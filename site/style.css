@@ -11,6 +11,8 @@
 /* Each idea has one color, which it keeps all over the page. */
 .scale { --tone: light-dark(#0b7560, #5fd4b8); }
 .precision { --tone: light-dark(#2456c9, #8fb2ff); }
+.input-error { --tone: light-dark(#9c5400, #f5b557); }
+.operation-error { --tone: light-dark(#9327ad, #e2a0f5); }
 
 /* A number is never cut short, so a long one has to wrap. */
 .exact { font-family: var(--font-digits); overflow-wrap: anywhere; }

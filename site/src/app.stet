@@ -5,6 +5,7 @@ import ./rules/operation { Operation }
 import ./rules/typed
 import ./views/answer { Answer }
 import ./views/bit_controls { BitControls }
+import ./views/ledger { Ledger }
 import ./views/sum_controls { SumControls }
 
 // These five parameters are kept in the address, so a calculation can be shared as a link.
@@ -33,6 +34,10 @@ view Calculator(
     <div class="results">
       if @done is some(done) {
         <Answer done={done}/>
+        <section>
+          <h2>"Where the error comes from"</h2>
+          <Ledger done={done}/>
+        </section>
       } else {
         <p class="empty">"The answer appears here once both boxes hold a number."</p>
       }

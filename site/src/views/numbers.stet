@@ -7,10 +7,11 @@ import ../rules/rough
 // From this power of ten on, a person would have to count zeros to see a number's size.
 const hard_to_read_magnitude = 7
 
-pub view Exact(number: Ratio, has_hint: Bool = false) {
+pub view Exact(number: Ratio, has_hint: Bool = false, has_plus: Bool = false) {
   live written = notation.write(number)
 
   <span class="exact">
+    if has_plus and not number.is_negative() and not number.is_zero() { "+" }
     if @written.digits is :repeating(whole, places, cycle) {
       // The hidden brackets keep the meaning for a screen reader, or when the number is copied.
       "{@written.sign()}{whole}.{places}"

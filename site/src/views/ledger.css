@@ -1,0 +1,22 @@
+dl { margin: 0; }
+
+dl > div {
+  display: grid;
+  grid-template-columns: 14rem minmax(0, 1fr);
+  gap: 0.1rem 1rem;
+  align-items: center;
+  padding: 0.4rem 0.75rem;
+  border-radius: 0.4rem;
+}
+
+dt { color: var(--tone, var(--foreground)); font-weight: 600; line-height: 1.3; }
+dt small { display: block; color: var(--muted-foreground); font-size: 0.8rem; font-weight: 400; }
+dd { margin: 0; font-size: 0.95rem; }
+.sum { color: var(--muted-foreground); font-size: 0.8rem; }
+.error { background: color-mix(in srgb, var(--tone) 9%, transparent); color: var(--tone); }
+dl > .total { border-top: 3px double var(--border); border-radius: 0; }
+
+@media (max-width: 40rem) {
+  dl > div { grid-template-columns: minmax(0, 1fr); }
+  dt small { display: inline; }
+}

@@ -1,0 +1,49 @@
+// Goes from the true answer to the computer's, one error at a time.
+import ../rules/calculation { Calculation }
+import ../rules/errors { Error }
+import ./numbers { Exact, Stored }
+
+pub view Ledger(done: Calculation) {
+  live found = errors.split(done)
+  name = done.operation.result_name
+
+  <dl id="ledger">
+    <Row title="True answer" note="of the numbers as you typed them">
+      if done.true_answer is some(wanted) { <Exact number={wanted}/> } else { "There is none" }
+    </Row>
+    <Row title="Input error" note="from rounding those two numbers" class="error input-error">
+      <Amount error={@found.input}/>
+    </Row>
+    <Row title="Exact {name}" note="of the numbers as they're stored">
+      <div class="sum">
+        <Stored float={done.first.stored}/>
+        " {done.operation.symbol} "
+        <Stored float={done.second.stored}/>
+        if done.outcome is :rounded(_) { " =" }
+      </div>
+      if done.outcome is :rounded(step) { <Exact number={step.exact}/> } else { "There is none" }
+    </Row>
+    <Row title="Operation's error" note="from rounding that {name}" class="error operation-error">
+      <Amount error={@found.operation}/>
+    </Row>
+    <Row title="Computer's answer" note="as it's stored"><Stored float={done.answer()}/></Row>
+    <Row title="Total error" note="the two errors together" class="total">
+      <Amount error={@found.total}/>
+    </Row>
+  </dl>
+}
+
+view Row(title: Str, note: Str, children: view(), ...div) {
+  <div ...>
+    <dt>{title} " " <small>{note}</small></dt>
+    <dd>children()</dd>
+  </div>
+}
+
+pub view Amount(error: Error) {
+  match error {
+    :exact(size) => <Exact number={size} has_hint={true} has_plus={true}/>
+    :infinite => "Infinite"
+    :unmeasurable => "Can't be measured"
+  }
+}

@@ -1,0 +1,36 @@
+import test_tabs { css, open_tab }
+
+with test_tabs
+
+test "the ledger goes from the true answer to the computer's" {
+  tab = open_tab("/")
+  expect tab.texts(css("#ledger dd")) == [
+    "0.3",
+    "+0.00029296875",
+    "0.10009765625 + 0.2001953125 = 0.30029296875",
+    "+0.00048828125",
+    "0.30078125",
+    "+0.00078125",
+  ]
+}
+
+// 0.1 is stored as 13/128 and 0.9 as 7/8. Their quotient is 13/112, which is stored as 15/128.
+test "a quotient's errors are exact although their digits never end" {
+  tab = open_tab("/?a=-0.1&op=divide&b=0.9&precision=3")
+  expect tab.texts(css("#ledger dd > .exact")) == [
+    "−0.(1)", "−0.0049(603174)", "−0.1160(714285)", "−0.0011160(714285)", "−0.1171875",
+    "−0.0060763(8)",
+  ]
+}
+
+// 1/29 is stored as 282/8192.
+test "an error whose digits take too long to repeat is a fraction" {
+  tab = open_tab("/?a=1&op=divide&b=29")
+  expect tab.texts(css("#ledger .error dd")) == ["0", "−7/118784 (about −5.89 × 10⁻⁵)"]
+}
+
+test "an error that isn't a number says so" {
+  tab = open_tab("/?a=1000&b=1")
+  expect tab.texts(css("#ledger dd"))
+    == ["1001", "Infinite", "∞ + 1 There is none", "Can't be measured", "∞", "Infinite"]
+}
