@@ -1,0 +1,107 @@
+// Lays out a stretch of the number line. Each position is a percentage of the line's width.
+import ./float { Float, Format }
+import ./ratio { Ratio }
+import ./rounding { Rounding }
+
+// The first and last ticks are this far from the ends, and a number that's out of view is drawn
+// between them and the ends.
+const margin = 8.0
+const out_of_view_margin = 3.0
+
+const most_ticks = 255  // That's enough for all the numbers of any eight bits.
+const most_ticks_in_close_up = 7
+
+// A rank counts the storable numbers from zero, so neighbors have consecutive ranks.
+fn rank(float: Float) -> Int {
+  count = float.scale * float.format.fraction_count() + float.fraction
+  if float.is_negative { -count } else { count }
+}
+
+fn at_rank(format: Format, place: Int) -> Float {
+  (count, per_scale) = (place.abs(), format.fraction_count())
+  Float { format, is_negative: place < 0, scale: count / per_scale, fraction: count % per_scale }
+}
+
+// The stretch between the finite numbers with these ranks.
+pub type Line { format: Format, low: Int, high: Int } where low < high
+
+pub data Spot { percent: F64, is_in_view: Bool }
+
+// Reaches one tick past the neighbors of each of these numbers.
+pub fn around(numbers: [Ratio], format: Format) -> Line {
+  ranks = numbers.flat_map(number => neighbors(rounding.round(number, format)))
+  (some(low), some(high)) = (ranks.min(), ranks.max()) else panic("a line needs a number")
+  last = rank(format.largest())
+  Line { format, low: (low - 1).clamp(-last, last - 2), high: (high + 1).clamp(2 - last, last) }
+}
+
+fn neighbors(step: Rounding) -> List<Int> {
+  if step.place == :on_inner { [rank(step.inner)] } else { [rank(step.inner), rank(step.outer())] }
+}
+
+// Shows the neighbors of an exact result, and takes in the true answer too if that's near.
+pub fn close_up(exact: Ratio, wanted: Ratio, format: Format) -> Line {
+  both = around([exact, wanted], format)
+  if both.count() <= most_ticks_in_close_up { both } else { around([exact], format) }
+}
+
+pub fn everything(format: Format) -> Line {
+  Line { format, low: -rank(format.largest()), high: rank(format.largest()) }
+}
+
+pub fn Line.widened(self, ticks_each_side: Size) -> Line {
+  last = rank(@format.largest())
+  Line { ..self, low: max(@low - ticks_each_side, -last), high: min(@high + ticks_each_side, last) }
+}
+
+// How many storable numbers the line has. A line over all the doubles has too many for an Int.
+pub fn Line.count(self) -> i128 { i128(@high) - @low + 1 }
+pub fn Line.is_crowded(self) -> Bool { @count() > most_ticks }
+
+// A crowded line has ticks only at its two ends.
+pub fn Line.ticks(self) -> List<Float> {
+  if @is_crowded() { return [at_rank(@format, @low), at_rank(@format, @high)] }
+  List.filled_by(Int(@count()), i => at_rank(@format, @low + i))
+}
+
+// With many ticks, there's only room to label the ends and the answer.
+pub fn Line.labeled_ticks(self, answer: Float) -> List<Float> {
+  if @count() <= most_ticks_in_close_up { return @ticks() }
+
+  answer_at = @stored_spot(answer).percent
+  @ticks().filter(tick => {
+    is_end = rank(tick) == @low or rank(tick) == @high
+    is_same(tick, answer) or is_end and (@stored_spot(tick).percent - answer_at).abs() > margin
+  })
+}
+
+// The two zeros share a tick.
+pub fn is_same(a: Float, b: Float) -> Bool { rank(a) == rank(b) }
+
+// The position is worked out exactly, since a double can't tell these numbers apart.
+pub fn Line.spot(self, number: Ratio) -> Spot {
+  (left, right) = (at_rank(@format, @low).value(), at_rank(@format, @high).value())
+  share = number.minus(left).divided_by(right.minus(left)) else panic("a line has some width")
+  far = if share.is_negative() { -F64.infinity() } else { F64.infinity() }
+  along = share.numerator.divide_to_float(share.denominator.to_integer()) else far
+  percent = margin + along * (100.0 - 2.0 * margin)
+  shown = percent.clamp(out_of_view_margin, 100.0 - out_of_view_margin)
+  Spot { percent: shown, is_in_view: shown == percent }
+}
+
+// An infinity is drawn at the very end, past every other number.
+pub fn Line.stored_spot(self, float: Float) -> Spot {
+  if float.is_finite() { return @spot(float.value()) }
+  Spot { percent: if float.is_negative { 0.0 } else { 100.0 }, is_in_view: false }
+}
+
+// The two ends of the stretch whose numbers all round to this one.
+pub fn Line.catchment(self, float: Float) -> (F64, F64) {
+  (@halfway_to_neighbor(float, -1), @halfway_to_neighbor(float, 1))
+}
+
+fn Line.halfway_to_neighbor(self, float: Float, direction: Int) -> F64 {
+  neighbor = rank(float) + direction
+  if neighbor.abs() > rank(@format.infinity()) { return @stored_spot(float).percent }
+  @spot(float.value().plus(at_rank(@format, neighbor).value()).scaled(2, -1)).percent
+}
