@@ -22,4 +22,10 @@ button[aria-pressed="true"] { background: var(--primary); color: var(--primary-f
 .results > section { display: grid; grid-template-columns: minmax(0, 1fr); gap: 0.9rem; }
 .results > section + section { padding-top: 1.5rem; border-top: 1px solid var(--border); }
 .results :is(h2, h3, p) { margin: 0; }
-.results h2 { font-size: 1.5rem; }
+.results h2 { font: 700 1.6rem var(--font-heading); }
+
+/* A data table keeps each cell on one line, which would hide most of a long number. */
+.figures table { width: 100%; min-width: 0; }
+.figures :is(td, th) { height: auto; padding-block: 0.3rem; font-size: 0.85rem; background: none; }
+.figures td, .figures td * { white-space: normal; }
+.figures .exact { word-break: break-all; }

@@ -6,6 +6,7 @@ import ./rules/typed
 import ./views/answer { Answer }
 import ./views/bit_controls { BitControls }
 import ./views/ledger { Ledger }
+import ./views/neighbors { Neighbors }
 import ./views/sum_controls { SumControls }
 
 // These five parameters are kept in the address, so a calculation can be shared as a link.
@@ -36,6 +37,13 @@ view Calculator(
         <Answer done={done}/>
         <section>
           <h2>"Where the error comes from"</h2>
+          if done.true_answer is some(wanted) and done.outcome is :rounded(step) {
+            <Neighbors wanted={wanted} step={step} result_name={done.operation.result_name}/>
+          } else {
+            <p id="no-line">
+              "The stored numbers have no exact {done.operation.result_name}, so there's nothing to put on a number line."
+            </p>
+          }
           <Ledger done={done}/>
         </section>
       } else {

@@ -8,6 +8,8 @@ import ./rounding { Rounding }
 const margin = 8.0
 const out_of_view_margin = 3.0
 
+const room_for_label = 7.0
+
 const most_ticks = 255  // That's enough for all the numbers of any eight bits.
 const most_ticks_in_close_up = 7
 
@@ -22,7 +24,8 @@ fn at_rank(format: Format, place: Int) -> Float {
   Float { format, is_negative: place < 0, scale: count / per_scale, fraction: count % per_scale }
 }
 
-// The stretch between the finite numbers with these ranks.
+// The stretch between the numbers with these ranks. It may end at an infinity's rank, which has no
+// tick, so that there's room to show where overflow starts.
 pub type Line { format: Format, low: Int, high: Int } where low < high
 
 pub data Spot { percent: F64, is_in_view: Bool }
@@ -31,8 +34,8 @@ pub data Spot { percent: F64, is_in_view: Bool }
 pub fn around(numbers: [Ratio], format: Format) -> Line {
   ranks = numbers.flat_map(number => neighbors(rounding.round(number, format)))
   (some(low), some(high)) = (ranks.min(), ranks.max()) else panic("a line needs a number")
-  last = rank(format.largest())
-  Line { format, low: (low - 1).clamp(-last, last - 2), high: (high + 1).clamp(2 - last, last) }
+  last = rank(format.infinity())
+  Line { format, low: (low - 1).clamp(-last, last - 3), high: (high + 1).clamp(3 - last, last) }
 }
 
 fn neighbors(step: Rounding) -> List<Int> {
@@ -46,22 +49,25 @@ pub fn close_up(exact: Ratio, wanted: Ratio, format: Format) -> Line {
 }
 
 pub fn everything(format: Format) -> Line {
-  Line { format, low: -rank(format.largest()), high: rank(format.largest()) }
+  Line { format, low: -rank(format.infinity()), high: rank(format.infinity()) }
 }
 
 pub fn Line.widened(self, ticks_each_side: Size) -> Line {
-  last = rank(@format.largest())
+  last = rank(@format.infinity())
   Line { ..self, low: max(@low - ticks_each_side, -last), high: min(@high + ticks_each_side, last) }
 }
 
 // How many storable numbers the line has. A line over all the doubles has too many for an Int.
-pub fn Line.count(self) -> i128 { i128(@high) - @low + 1 }
+pub fn Line.count(self) -> i128 { i128(rank(@last())) - rank(@first()) + 1 }
 pub fn Line.is_crowded(self) -> Bool { @count() > most_ticks }
+
+fn Line.first(self) -> Float { at_rank(@format, max(@low, -rank(@format.largest()))) }
+fn Line.last(self) -> Float { at_rank(@format, min(@high, rank(@format.largest()))) }
 
 // A crowded line has ticks only at its two ends.
 pub fn Line.ticks(self) -> List<Float> {
-  if @is_crowded() { return [at_rank(@format, @low), at_rank(@format, @high)] }
-  List.filled_by(Int(@count()), i => at_rank(@format, @low + i))
+  if @is_crowded() { return [@first(), @last()] }
+  List.filled_by(Int(@count()), i => at_rank(@format, rank(@first()) + i))
 }
 
 // With many ticks, there's only room to label the ends and the answer.
@@ -69,10 +75,11 @@ pub fn Line.labeled_ticks(self, answer: Float) -> List<Float> {
   if @count() <= most_ticks_in_close_up { return @ticks() }
 
   answer_at = @stored_spot(answer).percent
-  @ticks().filter(tick => {
-    is_end = rank(tick) == @low or rank(tick) == @high
-    is_same(tick, answer) or is_end and (@stored_spot(tick).percent - answer_at).abs() > margin
-  })
+  var labeled = [@first(), @last()].filter(
+    end => (@stored_spot(end).percent - answer_at).abs() > room_for_label
+  )
+  if answer.is_finite() { labeled.push(answer) }
+  labeled.sorted_by(rank)
 }
 
 // The two zeros share a tick.

@@ -24,6 +24,8 @@ test "positions are to scale, even where the gaps double" {
   expect line.spot(number("0")) == Spot { percent: 3.0, is_in_view: false }
 }
 
+expect near("248", "248").catchment(stored("248")) == (78.0, 100.0)
+
 test "a line over all the doubles is crowded" {
   line = around([number("-1e999"), number("1e999")], double)
   expect line == everything(double)

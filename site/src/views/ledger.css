@@ -12,6 +12,10 @@ dl > div {
 dt { color: var(--tone, var(--foreground)); font-weight: 600; line-height: 1.3; }
 dt small { display: block; color: var(--muted-foreground); font-size: 0.8rem; font-weight: 400; }
 dd { margin: 0; font-size: 0.95rem; }
+
+/* Leaving room for a sign keeps the digits in columns. */
+dd > :global(.exact:not(.signed)) { margin-left: 1ch; }
+
 .sum { color: var(--muted-foreground); font-size: 0.8rem; }
 .error { background: color-mix(in srgb, var(--tone) 9%, transparent); color: var(--tone); }
 dl > .total { border-top: 3px double var(--border); border-radius: 0; }

@@ -6,3 +6,6 @@
   font: 400 0.875rem var(--font-sans);
   white-space: nowrap;
 }
+
+.bits { font-family: var(--font-digits); word-break: break-all; }
+.bits span { color: var(--tone); }

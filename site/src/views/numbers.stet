@@ -9,9 +9,10 @@ const hard_to_read_magnitude = 7
 
 pub view Exact(number: Ratio, has_hint: Bool = false, has_plus: Bool = false) {
   live written = notation.write(number)
+  shows_plus = has_plus and not number.is_negative() and not number.is_zero()
 
-  <span class="exact">
-    if has_plus and not number.is_negative() and not number.is_zero() { "+" }
+  <span class="exact" class.signed={shows_plus or number.is_negative()}>
+    if shows_plus { "+" }
     if @written.digits is :repeating(whole, places, cycle) {
       // The hidden brackets keep the meaning for a screen reader, or when the number is copied.
       "{@written.sign()}{whole}.{places}"
@@ -40,7 +41,7 @@ pub view Stored(float: Float, has_hint: Bool = false) {
   if float.is_finite() and not float.is_zero() {
     <Exact number={float.value()} has_hint={has_hint}/>
   } else {
-    <span class="exact">{stored_text(float)}</span>
+    <span class="exact" class.signed={float.is_negative}>{stored_text(float)}</span>
   }
 }
 
@@ -49,4 +50,14 @@ pub fn stored_text(float: Float) -> Text {
   if float.is_nan() { return "NaN" }
   if float.is_infinite() { return "{sign}∞" }
   "{sign}{notation.text(float.value().abs())}"
+}
+
+// The sign, the scale and the precision, each in its own color.
+pub view Bits(float: Float) {
+  <span class="bits">
+    "{float.sign_bit()} "
+    <span class="scale">{float.scale_bits()}</span>
+    " "
+    <span class="precision">{float.precision_bits()}</span>
+  </span>
 }

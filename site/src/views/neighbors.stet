@@ -1,0 +1,125 @@
+// The storable numbers around the answer, on a line that zooms and in a table.
+import fields
+import extra/data_table
+import extra/zoomable/buttons
+import ../rules/float { Float }
+import ../rules/number_line { Line }
+import ../rules/ratio { Ratio }
+import ../rules/rounding { Rounding }
+import ./numbers { Bits, Stored }
+import ./plot { Plot }
+
+// How many more ticks each step of zooming out shows on each side. One more step shows them all.
+const extra_ticks = [0, 2, 6, 14, 30, 62]
+
+pub view Neighbors(wanted: Ratio, step: Rounding, result_name: Str) {
+  var steps_out = 0
+  live format = step.stored.format
+  live line = if extra_ticks.get(@steps_out) is some(extra) {
+    number_line.close_up(step.exact, wanted, @format).widened(extra)
+  } else {
+    number_line.everything(@format)
+  }
+
+  live overview = number_line.around([wanted, step.exact], @format)
+
+  fn zoom(factor: F64) {
+    asked = if factor == 0.0 {
+      extra_ticks.size
+    } else if factor < 1.0 {
+      @steps_out + 1
+    } else {
+      @steps_out - 1
+    }
+
+    @steps_out = asked.clamp(0, extra_ticks.size)
+  }
+
+  <Figure
+    id="close-up"
+    title="around the computer's answer"
+    line={@line}
+    wanted={wanted}
+    step={step}
+    result_name={result_name}
+  >
+    <buttons.Buttons
+      can_zoom_in={@steps_out > 0}
+      can_zoom_out={@steps_out < extra_ticks.size}
+      on.zoom={zoom(value)}
+    />
+  </Figure>
+  if not @line.spot(wanted).is_in_view and @overview.spot(wanted).is_in_view {
+    <p>"The input error is too large to fit above, so here it is from farther away."</p>
+    <Figure
+      id="overview"
+      title="as far as the true answer"
+      line={@overview}
+      wanted={wanted}
+      step={step}
+      result_name={result_name}
+    />
+  }
+}
+
+view Figure(
+  title: Str,
+  line: Line,
+  wanted: Ratio,
+  step: Rounding,
+  result_name: Str,
+  children: view(),
+  ...figure,
+) {
+  <figure ...>
+    <Plot
+      line={line}
+      wanted={wanted}
+      step={step}
+      result_name={result_name}
+      aria-label="A number line {title}"
+    />
+    <div class="caption"><p><Caption line={line}/></p> children()</div>
+    <Key line={line} answer={step.stored} label="Storable numbers {title}"/>
+  </figure>
+}
+
+view Caption(line: Line) {
+  count = "{line.count()}".with_commas()
+
+  if line.is_crowded() {
+    "The gray band holds {count} storable numbers, too many to draw one by one."
+  } else {
+    "Only these {count} ticks can be stored here. "
+    "Anything inside the blue stretch rounds to the computer's answer."
+  }
+}
+
+data Row { letter: Text, index: Int }
+Row is fields.Fields
+
+const columns = [
+  data_table.column("letter", "Tick", sortable: false),
+  data_table.column("value", "Exact value", sortable: false, has_data: false),
+  data_table.column("bits", "Its bits", sortable: false, has_data: false),
+]
+
+// Gives each lettered tick its value, which is often too long to go on the line.
+view Key(line: Line, answer: Float, label: Str) {
+  live ticks = line.labeled_ticks(answer)
+  live rows = List.filled_by(@ticks.size, index => Row { letter: plot.letter(index), index })
+  live table = data_table.table(@rows, row => row.letter, columns)
+
+  <data_table.Table table={@table} label={label} class="figures" cards={false}>
+    view cell(row, field) {
+      tick = @ticks[row.index]
+      match field {
+        "value" => <span class.chosen={number_line.is_same(tick, answer)}>
+          <Stored float={tick}/>
+        </span>
+        "bits" => <Bits float={tick}/>
+        else => <b>{row.letter}</b>
+      }
+    }
+  </data_table.Table>
+}

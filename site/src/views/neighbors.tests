@@ -1,0 +1,68 @@
+import test_tabs { BrowserTab, css, open_tab }
+
+with test_tabs
+
+// Where the browser has put something, as percentages of the close-up's width.
+fn drawn_between(tab: BrowserTab, selector: Str) -> (Int, Int) {
+  whole = tab.bounding_box(css("#close-up .plot"))
+  part = tab.bounding_box(css("#close-up {selector}"))
+  [left, right] = [part.x, part.x + part.width].map(
+    x => (100.0 * (x - whole.x) / whole.width).round().to_int_clamped(-999, 999)
+  ) else never
+  (left, right)
+}
+
+// The ticks are 306 to 309 1024ths, at 8% to 92%. The true answer is 307.2, and the sum 307.5.
+test "the line shows the neighbors, with each error to scale" {
+  tab = open_tab("/")
+  values: List<Text> = ["0.298828125", "0.2998046875", "0.30078125", "0.3017578125"]
+  expect tab.texts(css("#close-up td .exact")) == values
+  expect tab.texts(css("#close-up td .bits"))[2] == "0 0101 00110100"
+  expect tab.texts(css(".tick-label.chosen b")) == ["C"]
+  expect drawn_between(tab, ".input-error") == (42, 50)
+  expect drawn_between(tab, ".operation-error") == (50, 64)
+  expect drawn_between(tab, ".catchment") == (50, 78)
+
+  // A pin is two pixels wide, so its left edge falls just short of 41.5%.
+  expect [".true", ".unrounded", ".stored"].map(pin => drawn_between(tab, pin).1) == [42, 50, 64]
+  expect tab.count(css(".leftward")) == 0 and tab.count(css("#overview")) == 0
+}
+
+test "negative numbers give the mirror image" {
+  tab = open_tab("/?a=-0.1&b=-0.2")
+  expect drawn_between(tab, ".input-error") == (50, 58)
+  expect drawn_between(tab, ".operation-error") == (36, 50)
+  expect tab.count(css(".leftward")) == 2
+}
+
+test "an input error that doesn't fit gets a second line" {
+  tab = open_tab("/?a=1.01&op=subtract&b=1")
+  expect tab.texts(css(".pin.true")) == ["← true answer", "true answer"]
+  expect tab.texts(css("#overview .arrow")) == ["input error", "operation's error: 0"]
+  expect tab.texts(css("#overview td .exact")) == ["0.0098876953125", "0.01171875"]
+}
+
+test "zooming out shows more neighbors, and at last every number" {
+  tab = open_tab("/?a=1&b=2&precision=3")
+  expect tab.count(css(".tick")) == 3 and tab.is_disabled("Zoom in")
+  tab.click("Zoom out")
+  expect tab.texts(css("#close-up td .exact"))
+    == ["2.25", "2.5", "2.75", "3", "3.25", "3.5", "3.75"]
+  tab.click("Zoom in")
+  expect tab.count(css(".tick")) == 3
+
+  tab.click("Show all")
+  expect tab.count(css(".tick")) == 239 and tab.is_disabled("Zoom out")
+  expect tab.texts(css("#close-up td .exact")) == ["−240", "3", "240"]
+  tab.click("Half")
+  expect tab.has_text(css("#close-up"), "holds 63,487 storable numbers")
+}
+
+test "an overflow runs off the end of the line, and a division by zero has no line" {
+  tab = open_tab("/?a=240&b=8&precision=3")
+  expect tab.texts(css("#close-up td .exact")) == ["208", "224", "240"]
+  expect tab.texts(css(".pin.stored")) == ["infinity →"]
+  tab.type("Second number", "0")
+  tab.click("Divide")
+  expect tab.count(css(".plot")) == 0 and tab.is_visible(css("#no-line"))
+}
