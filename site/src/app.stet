@@ -1,5 +1,5 @@
 import calls { CallError }
-import ./rules/calculation { Calculation }
+import ./rules/calculation { Calculation, Stage }
 import ./rules/float { Format, PrecisionBits, ScaleBits }
 import ./rules/operation { Operation }
 import ./rules/typed
@@ -7,6 +7,7 @@ import ./views/answer { Answer }
 import ./views/bit_controls { BitControls }
 import ./views/ledger { Ledger }
 import ./views/neighbors { Neighbors }
+import ./views/storing { Storing }
 import ./views/sum_controls { SumControls }
 
 // These five parameters are kept in the address, so a calculation can be shared as a link.
@@ -17,6 +18,8 @@ view Calculator(
   edit scale: ScaleBits = 4,
   edit precision: PrecisionBits = 8,
 ) at "/" {
+  // This is kept here so that it lasts while a number is being retyped.
+  var stage = Stage.first
   live format = Format { scale_bits: @scale, precision_bits: @precision }
   live done = try_calculate(@a, @op, @b, @format)
 
@@ -46,6 +49,7 @@ view Calculator(
           }
           <Ledger done={done}/>
         </section>
+        <Storing done={done} stage={edit @stage}/>
       } else {
         <p class="empty">"The answer appears here once both boxes hold a number."</p>
       }

@@ -89,9 +89,7 @@ pub fn is_same(a: Float, b: Float) -> Bool { rank(a) == rank(b) }
 pub fn Line.spot(self, number: Ratio) -> Spot {
   (left, right) = (at_rank(@format, @low).value(), at_rank(@format, @high).value())
   share = number.minus(left).divided_by(right.minus(left)) else panic("a line has some width")
-  far = if share.is_negative() { -F64.infinity() } else { F64.infinity() }
-  along = share.numerator.divide_to_float(share.denominator.to_integer()) else far
-  percent = margin + along * (100.0 - 2.0 * margin)
+  percent = margin + share.to_float() * (100.0 - 2.0 * margin)
   shown = percent.clamp(out_of_view_margin, 100.0 - out_of_view_margin)
   Spot { percent: shown, is_in_view: shown == percent }
 }

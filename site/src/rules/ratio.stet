@@ -73,6 +73,12 @@ pub fn Ratio.scaled(self, base: u64, exponent: Int) -> Ratio {
 pub fn Ratio.equals(self, other: Ratio) -> Bool { @minus(other).is_zero() }
 pub fn Ratio.is_below(self, other: Ratio) -> Bool { @minus(other).is_negative() }
 
+// This is only approximate, so it's for placing things on the screen and never for showing.
+pub fn Ratio.to_float(self) -> F64 {
+  too_far = if @is_negative() { -F64.infinity() } else { F64.infinity() }
+  @numerator.divide_to_float(@denominator.to_integer()) else too_far
+}
+
 pub fn Ratio.in_lowest_terms(self) -> Ratio {
   claim result.is_worth(@top(), @bottom())
 

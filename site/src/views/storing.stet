@@ -1,0 +1,68 @@
+// Shows step by step how each of the three numbers gets into its bits.
+import widgets/tabs
+import ../rules/calculation { Calculation, Stage }
+import ../rules/doubling
+import ../rules/rough
+import ../rules/rounding { Rounding }
+import ./decision { Decide }
+import ./digits { FindDigits, FindScale }
+import ./events
+import ./packing { Packed, Worth }
+
+pub view Storing(done: Calculation, edit stage: Stage) {
+  <section>
+    <h2>"How each number is stored"</h2>
+    <tabs.Tabs
+      id="stages"
+      aria-label="Number to follow"
+      items={Stage.all}
+      selected={@stage}
+      on.select={@stage = value}
+    >
+      view label(choice) { "The {events.stage_name(choice, done)}" }
+    </tabs.Tabs>
+    <tabs.Panel id="stages">
+      <ol id="steps">
+        if done.rounding_at(@stage) is some(step) {
+          <Steps step={step}/>
+        } else {
+          <Step title="Store a special pattern">
+            <p>"There's no exact {done.operation.result_name} to round."</p>
+            <Packed float={done.answer()}/>
+          </Step>
+        }
+      </ol>
+    </tabs.Panel>
+  </section>
+}
+
+view Steps(step: Rounding) {
+  live found = doubling.work(step)
+
+  if @found is some(working) {
+    <Step title="Find the scale"><FindScale step={step} working={working}/></Step>
+    <Step title="Double to get the digits"><FindDigits step={step} working={working}/></Step>
+    <Step title="Round"><Decide step={step} leftover={working.leftover}/></Step>
+  } else if step.overflowed() {
+    largest = rough.power(2, step.stored.format.max_exponent())
+    <Step title="Run out of scale">
+      <p>
+        "The largest scale that these bits have is {largest}. This number needs more, so it overflows."
+      </p>
+    </Step>
+  }
+  <Step title="Store the bits">
+    if step.stored.is_finite() and step.stored.leading_digit() == 1 {
+      <p>
+        "The digit before the point is 1, so it isn't stored. "
+        "The scale's power has {step.stored.format.max_exponent()} added to it, so that it needs no minus sign."
+      </p>
+    }
+    <Packed float={step.stored}/>
+    <Worth step={step}/>
+  </Step>
+}
+
+view Step(title: Str, children: view()) {
+  <li><h3>{title}</h3> children()</li>
+}

@@ -1,0 +1,73 @@
+import test_tabs { BrowserTab, css, open_tab }
+
+with test_tabs
+
+fn bits(tab: BrowserTab) -> Text { tab.texts(css("#packed .cells span")).join("") }
+
+test "a tenth is followed from its digits to its bits" {
+  tab = open_tab("/")
+  expect tab.texts(css("#chain .exact")) == ["0.1", "0.2", "0.4", "0.8", "1.6"]
+  expect tab.texts(css("#scaled")) == ["So it's 1.6 × 2⁻⁴."]
+  expect tab.texts(css("#doublings .exact"))[..8]
+    == ["0.6", "1.2", "0.2", "0.4", "0.4", "0.8", "0.8", "1.6"]
+  expect tab.texts(css("#doublings b")).join("") == "10011001"
+  expect tab.has_text(css("#ending"), "Doubling #5 is the same as #1,")
+  expect tab.texts(css("#decision > *")) == ["0.6", "That's more than half, so round up."]
+  expect tab.texts(css(".candidate")) == [
+    "Down binary 1.10011001 × 2⁻⁴ = 0.099853515625",
+    "Up · chosen binary 1.10011010 × 2⁻⁴ = 0.10009765625",
+  ]
+  expect bits(tab) == "0001110011010"
+  expect tab.texts(css("#packed small")) == ["plus", "−4 + 7 = 3", "the digits after “1.”"]
+  expect tab.texts(css("#worth dd")) == ["0.10009765625", "+0.00009765625"]
+}
+
+test "the needle points at what was left over" {
+  tab = open_tab("/")
+  (gauge, needle) = (tab.bounding_box(css("#gauge")), tab.bounding_box(css(".needle")))
+  expect ((needle.x + needle.width / 2.0 - gauge.x) / gauge.width).to_fixed(2) == "0.60"
+}
+
+test "each tab follows its own number, and stays chosen while one is retyped" {
+  tab = open_tab("/")
+  tab.click("The second number")
+  expect tab.texts(css("#worth dd")) == ["0.2001953125", "+0.0001953125"]
+  tab.click("The sum")
+  tab.type("First number", "")
+  tab.type("First number", "0.1")
+  expect tab.has_text(css("#decision"), "That's a tie, so round up")
+  expect tab.texts(css("#worth dd")) == ["0.30078125", "+0.00048828125"]
+}
+
+test "a negative tie is rounded with its sign set aside" {
+  tab = open_tab("/?a=-17&precision=3")
+  expect tab.texts(css("#chain .exact")) == ["17", "8.5", "4.25", "2.125", "1.0625"]
+  expect tab.has_text(css("#steps"), "That takes 4 halvings.")
+  expect tab.has_text(css("#decision"), "That's a tie, so round down")
+  expect bits(tab) == "11011000" and tab.texts(css("#worth dd")) == ["−16", "+1"]
+}
+
+test "a long run of doublings can be shown in full" {
+  tab = open_tab("/?scale=11&precision=52")
+  expect tab.count(css("#doublings li")) == 16
+  tab.click("Show all 52 doublings")
+  expect tab.texts(css("#doublings b")).join("") == "1001".repeat(13)
+}
+
+test "numbers at and past the ends of the scale are explained" {
+  tab = open_tab("/?a=0.0005&op=divide&b=0&precision=3")
+  expect tab.texts(css(".candidate.chosen")) == ["Down · chosen binary 0.000 × 2⁻⁶ = 0"]
+  expect tab.has_text(css("#decision"), "less than half, so round down")
+
+  tab.type("First number", "250")
+  expect tab.texts(css(".candidate.chosen"))
+    == ["Up · chosen binary 1.000 × 2⁸ = 256, which is past the largest scale and overflows"]
+  tab.type("First number", "1000")
+  expect tab.texts(css("#steps h3")) == ["Run out of scale", "Store the bits"]
+  expect tab.texts(css("#worth dd")) == ["∞", "Infinite"]
+
+  tab.click("The second number")
+  expect bits(tab) == "00000000"
+  tab.click("The quotient")
+  expect tab.texts(css("#steps h3")) == ["Store a special pattern"] and bits(tab) == "01111000"
+}
