@@ -5,6 +5,7 @@ import ./rules/operation { Operation }
 import ./rules/typed
 import ./views/answer { Answer }
 import ./views/bit_controls { BitControls }
+import ./views/examples { Examples }
 import ./views/ledger { Ledger }
 import ./views/neighbors { Neighbors }
 import ./views/storing { Storing }
@@ -30,6 +31,7 @@ view Calculator(
       <p>
         "A computer has only a few binary digits for each number, so it rounds. See where, and by exactly how much."
       </p>
+      <Examples/>
     </header>
     <div class="controls">
       <SumControls first={edit @a} operation={edit @op} second={edit @b}/>
