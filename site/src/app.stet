@@ -8,6 +8,7 @@ import ./views/bit_controls { BitControls }
 import ./views/examples { Examples }
 import ./views/ledger { Ledger }
 import ./views/neighbors { Neighbors }
+import ./views/sizes { Sizes }
 import ./views/storing { Storing }
 import ./views/sum_controls { SumControls }
 
@@ -52,6 +53,7 @@ view Calculator(
           <Ledger done={done}/>
         </section>
         <Storing done={done} stage={edit @stage}/>
+        <Sizes done={done}/>
       } else {
         <p class="empty">"The answer appears here once both boxes hold a number."</p>
       }

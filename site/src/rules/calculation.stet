@@ -43,6 +43,14 @@ pub fn calculate(first: Typed, operation: Operation, second: Typed, format: Form
   }
 }
 
+pub fn Calculation.redone_in(self, format: Format) -> Calculation {
+  calculate(as_typed(@first), @operation, as_typed(@second), format)
+}
+
+fn as_typed(step: Rounding) -> Typed {
+  Typed { value: step.exact, has_minus: step.stored.is_negative }
+}
+
 pub fn Calculation.answer(self) -> Float { @outcome.stored() }
 pub fn Calculation.format(self) -> Format { @first.stored.format }
 
