@@ -27,5 +27,5 @@ button[aria-pressed="true"] { background: var(--primary); color: var(--primary-f
 /* A data table keeps each cell on one line, which would hide most of a long number. */
 .figures table { width: 100%; min-width: 0; }
 .figures :is(td, th) { height: auto; padding-block: 0.3rem; font-size: 0.85rem; background: none; }
-.figures td, .figures td * { white-space: normal; }
+.figures td { white-space: normal; }
 .figures .exact { word-break: break-all; }

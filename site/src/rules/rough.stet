@@ -1,4 +1,5 @@
 // Short, approximate forms of a number. They go beside an exact value that's hard to take in.
+import big { Nat }
 import ./notation
 import ./ratio { Ratio }
 
@@ -7,7 +8,7 @@ const longest_brief_number = 11
 // Writes a short number exactly, and says that a long one is approximate.
 pub fn brief(number: Ratio) -> Text {
   exact = notation.text(number)
-  if exact.char_count() <= longest_brief_number { exact } else { "about {scientific(number)}" }
+  if exact.char_count() <= longest_brief_number { exact } else { "about {three_digits(number)}" }
 }
 
 // Returns the power of ten of the number's first digit.
@@ -18,17 +19,20 @@ pub fn magnitude(number: Ratio) -> Int {
   if number.abs().is_below(Ratio.whole(1).scaled(10, guess)) { guess - 1 } else { guess }
 }
 
-// Writes three digits in scientific notation, as in 4.44 × 10⁻¹⁷.
-pub fn scientific(number: Ratio) -> Text {
+// Rounds to three digits, as in 0.898 or 4.44 × 10⁻¹⁷.
+pub fn three_digits(number: Ratio) -> Text {
   tens = magnitude(number)
   hundreds = number.abs().scaled(10, 2 - tens)
   rounded = hundreds.numerator.div_rounded(hundreds.denominator.to_integer(), :half_even) else never
-  digits = rounded.decimal().pad_end(3, fill: '0')
+  sign = if number.is_negative() { "−" } else { "" }
+  if tens.abs() <= 2 {
+    return "{sign}{notation.text(Ratio(rounded, Nat.from_u64(1)).scaled(10, tens - 2))}"
+  }
 
   // Rounding 999.5 up gives a fourth digit.
+  digits = rounded.decimal()
   exponent = tens + digits.size - 3
-  front = "{if number.is_negative() { "−" } else { "" }}{digits[..1]}.{digits[1..3]}"
-  if exponent == 0 { front } else { "{front} × {power(10, exponent)}" }
+  "{sign}{digits[..1]}.{digits[1..3]} × {power(10, exponent)}"
 }
 
 const raised_digits: List<Text> = ["⁰", "¹", "²", "³", "⁴", "⁵", "⁶", "⁷", "⁸", "⁹"]

@@ -3,9 +3,10 @@ import ./helpers { fraction, number }
 expect ["0", "1", "9.99", "10", "0.1", "-0.099"].map(text => magnitude(number(text)))
   == [0, 0, 0, 1, -1, -2]
 
-expect scientific(number("-0.000000044408")) == "−4.44 × 10⁻⁸"
-expect scientific(number("9996e20")) == "1.00 × 10²⁴"
-expect scientific(fraction(5, 3)) == "1.67"
-expect scientific(number("0")) == "0.00"
+expect three_digits(number("-0.000000044408")) == "−4.44 × 10⁻⁸"
+expect three_digits(number("9996e20")) == "1.00 × 10²⁴"
+expect three_digits(fraction(-1, 29)) == "−0.0345"
+expect three_digits(fraction(5, 3)) == "1.67"
+expect three_digits(number("0")) == "0"
 expect brief(number("255.5")) == "255.5" and brief(fraction(1, 16384)) == "about 6.10 × 10⁻⁵"
 expect power(2, -1074) == "2⁻¹⁰⁷⁴" and power(2, 0) == "2⁰"

@@ -27,3 +27,8 @@
 .binary { font-family: var(--font-digits); overflow-wrap: anywhere; }
 .binary small { color: var(--muted-foreground); font: 0.8rem var(--font-sans); }
 .binary span { color: var(--tone); }
+.candidate :global(.exact) { word-break: break-all; }
+
+@media (max-width: 40rem) {
+  .candidate { padding-inline: 0.3rem; font-size: 0.8rem; }
+}

@@ -19,7 +19,7 @@ pub view FindScale(step: Rounding, working: Working) {
         </small>
       }
       match link {
-        :number(number) => <span class="stop"><Exact number={number}/></span>
+        :number(number) => <span class="stop"><Exact number={number} has_hint={true}/></span>
         :skipped(count) => <small>"({count} more)"</small>
       }
     }
@@ -59,7 +59,7 @@ pub view FindDigits(step: Rounding, working: Working) {
           <small>"#{one.position}"</small>
           <div>
             <div class="muted"><Exact number={one.before}/> " × 2"</div>
-            <div>"= " <Exact number={one.doubled}/></div>
+            <div>"= " <Exact number={one.doubled} has_hint={true}/></div>
           </div>
           <b class="precision">{one.digit}</b>
         </li>

@@ -17,4 +17,8 @@ figure {
 /* This leaves room for the zoom buttons. */
 #close-up .caption { padding-right: 7.5rem; }
 
+@media (max-width: 40rem) {
+  #close-up .caption { padding: 0 0 3rem; }
+}
+
 .chosen { color: var(--primary-text); font-weight: 600; }

@@ -3,7 +3,7 @@
 
 .hint {
   color: var(--muted-foreground);
-  font: 400 0.875rem var(--font-sans);
+  font: 400 0.8rem var(--font-sans);
   white-space: nowrap;
 }
 

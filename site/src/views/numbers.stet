@@ -31,7 +31,7 @@ pub view Hint(number: Ratio) {
   digits = notation.write(number).digits
 
   if digits is :fraction(_, _) or rough.magnitude(number).abs() >= hard_to_read_magnitude {
-    " " <span class="hint">"(about {rough.scientific(number)})"</span>
+    " " <span class="hint">"(about {rough.three_digits(number)})"</span>
   } else if digits is :repeating(_, _, _) {
     " " <span class="hint">"(repeating)"</span>
   }

@@ -23,12 +23,7 @@ pub view Sizes(done: Calculation) {
 
   <section id="sizes">
     <h2>"Would more bits help?"</h2>
-    <data_table.Table
-      table={@table}
-      label="The same calculation in each size"
-      class="figures"
-      cards={false}
-    >
+    <data_table.Table table={@table} label="The same calculation in each size" class="figures">
       view cell(row, field) {
         other = @redone[Int(row.size)]
         match field {
@@ -36,7 +31,7 @@ pub view Sizes(done: Calculation) {
           "error" => <Amount error={errors.split(other).total}/>
           else => {
             <b>{row.size.label}</b> " "
-            <span class="muted">"{row.size.format().total_bits()} bits"</span>
+            <small class="muted">"{row.size.format().total_bits()} bits"</small>
           }
         }
       }

@@ -26,3 +26,5 @@ li::before {
 }
 
 h3 { font-size: 1.1rem; line-height: 1.6rem; }
+.stage { display: inline-block; }
+.stage::first-letter { text-transform: uppercase; }

@@ -19,7 +19,9 @@ pub view Storing(done: Calculation, edit stage: Stage) {
       selected={@stage}
       on.select={@stage = value}
     >
-      view label(choice) { "The {events.stage_name(choice, done)}" }
+      view label(choice) {
+        <span class="stage">{events.stage_name(choice, done)}</span>
+      }
     </tabs.Tabs>
     <tabs.Panel id="stages">
       <ol id="steps">

@@ -30,9 +30,9 @@ test "the needle points at what was left over" {
 
 test "each tab follows its own number, and stays chosen while one is retyped" {
   tab = open_tab("/")
-  tab.click("The second number")
+  tab.click("second number")
   expect tab.texts(css("#worth dd")) == ["0.2001953125", "+0.0001953125"]
-  tab.click("The sum")
+  tab.click("sum")
   tab.type("First number", "")
   tab.type("First number", "0.1")
   expect tab.has_text(css("#decision"), "That's a tie, so round up")
@@ -66,8 +66,8 @@ test "numbers at and past the ends of the scale are explained" {
   expect tab.texts(css("#steps h3")) == ["Run out of scale", "Store the bits"]
   expect tab.texts(css("#worth dd")) == ["∞", "Infinite"]
 
-  tab.click("The second number")
+  tab.click("second number")
   expect bits(tab) == "00000000"
-  tab.click("The quotient")
+  tab.click("quotient")
   expect tab.texts(css("#steps h3")) == ["Store a special pattern"] and bits(tab) == "01111000"
 }
