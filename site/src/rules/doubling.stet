@@ -62,9 +62,10 @@ fn links(size: Ratio, exponent: Int, from: Int, to: Int) -> List<Link> {
   List.filled_by(to - from, i => Link.number(size.scaled(2, (from + i) * direction)))
 }
 
+// Doubling leaves the denominator alone, so `==` is enough here, and much quicker than `equals`.
 pub fn Working.cycle(self) -> Cycle? {
   for i, step in @steps {
-    if @steps[..i].first_where(it => it.before.equals(step.before)) is some(earlier) {
+    if @steps[..i].first_where(it => it.before == step.before) is some(earlier) {
       return Cycle { first: earlier.position, again: step.position }
     }
   }

@@ -36,7 +36,7 @@ view MarkedAnswer(done: Calculation) {
   if done.true_answer is some(wanted) and answer.is_finite() and not answer.is_zero() {
     (right, wrong) = verdict.cut_at_first_wrong_digit(answer.value(), wanted)
     <span class="exact">{right}<mark title="The digits go wrong from here">{wrong}</mark></span>
-    <numbers.Hint number={answer.value()}/>
+    <numbers.Hint number={answer.value()} digits={notation.write(answer.value()).digits}/>
   } else {
     <Stored float={answer} has_hint={true}/>
   }

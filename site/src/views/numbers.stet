@@ -1,6 +1,6 @@
 // Draws a number with all of its digits.
 import ../rules/float { Float }
-import ../rules/notation
+import ../rules/notation { Digits }
 import ../rules/ratio { Ratio }
 import ../rules/rough
 
@@ -23,13 +23,11 @@ pub view Exact(number: Ratio, has_hint: Bool = false, has_plus: Bool = false) {
       {@written.text()}
     }
   </span>
-  if has_hint { <Hint number={number}/> }
+  if has_hint { <Hint number={number} digits={@written.digits}/> }
 }
 
 // Follows a number that's hard to take in with its rough size, or says that it repeats.
-pub view Hint(number: Ratio) {
-  digits = notation.write(number).digits
-
+pub view Hint(number: Ratio, digits: Digits) {
   if digits is :fraction(_, _) or rough.magnitude(number).abs() >= hard_to_read_magnitude {
     " " <span class="hint">"(about {rough.three_digits(number)})"</span>
   } else if digits is :repeating(_, _, _) {
