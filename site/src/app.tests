@@ -61,3 +61,49 @@ test "an address with impossible settings falls back to the usual ones" {
   tab = open_tab("/?scale=99&precision=0&op=power")
   expect tab.texts(css("#stored-answer")) == ["0.30078125"]
 }
+
+test "nothing is cut off or spills sideways on a phone, however long the numbers" {
+  set_time_limit(120s)
+  tab = open_tab("/")
+  tab.resize(360, 740)
+  for query in ["a=0.1", "a=1e-300&op=divide&b=0.7&scale=11&precision=52", "a=-200&b=-200"] {
+    tab.visit("/?{query}")
+    for part in ["html", "#close-up", "#close-up .figures", "#sizes .figures", "#steps"] {
+      expect not tab.overflows_horizontally(css(part))
+    }
+  }
+}
+
+test "the longest stored value is shown whole, and can be pasted back" {
+  set_time_limit(120s)
+  tab = open_tab("/?a=-5e-324&b=0&scale=11&precision=52")
+  shown = tab.texts(css("#stored-answer .exact"))[0]
+  expect shown.char_count() == 1077 and shown.ends_with("7265625")
+  tab.type("First number", "")
+  tab.paste("First number", shown)
+  expect tab.texts(css("#ledger .total dd")) == ["0"]
+}
+
+// With so few bits, these numbers often overflow, underflow and tie.
+type Digit = Int where -9 <= it <= 9
+type FewBits = Int where 2 <= it <= 5
+
+test "every part of the page draws, whatever goes wrong in the calculation" (
+  a: (Digit, Digit),
+  op: Operation,
+  b: (Digit, Digit),
+  scale: FewBits,
+  precision: FewBits,
+) {
+  set_time_limit(120s)
+  numbers = "a={a.0}e{a.1 / 2}&op={op.name}&b={b.0}e{b.1 / 2}"
+  tab = open_tab("/?{numbers}&scale={scale}&precision={precision - 1}")
+  tab.click(op.result_name)
+  expect tab.count(css("#packed .cells span")) == scale + precision
+  expect tab.texts(css("#ledger dd"))[4] == tab.texts(css("#stored-answer .exact"))[0]
+}
+
+test "clicking and typing at random never breaks the page" {
+  set_time_limit(120s)
+  open_tab("/").run_random_steps(120)
+}
