@@ -9,6 +9,12 @@ pub type Error = exact(Ratio) | infinite | unmeasurable
 pub data Errors { input: Error, operation: Error, total: Error }
 
 pub fn of_rounding(step: Rounding) -> Error {
+  claim if step.overflowed() {
+    result is :infinite
+  } else {
+    result is :exact(error) and is_difference(error, step.stored.value(), step.exact)
+  }
+
   if step.overflowed() { :infinite } else { :exact(step.stored.value().minus(step.exact)) }
 }
 
@@ -45,8 +51,9 @@ pub fn split(done: Calculation) -> Errors {
     result.input is :exact(input)
       and result.operation is :exact(added)
       and result.total is :exact(total)
-      and total == done.answer().value().minus(wanted)
-      and added == done.answer().value().minus(step.exact)
+      and is_difference(input, step.exact, wanted)
+      and is_difference(added, done.answer().value(), step.exact)
+      and is_difference(total, done.answer().value(), wanted)
       and add_up(input, added, total)
   }
 

@@ -12,6 +12,17 @@ pub table Operation | symbol: Str | label: Str | result_name: Str {
 
 // Returns none for a division by zero.
 pub fn Operation.exactly(self, left: Ratio, right: Ratio) -> Ratio? {
+  claim (result is none) == (self == :divide and right.top() == 0)
+  claim if result is some(answer) {
+    (a, b, c, d) = (left.top(), left.bottom(), right.top(), right.bottom())
+    match self {
+      :add => answer.is_worth(a * d + c * b, b * d)
+      :subtract => answer.is_worth(a * d - c * b, b * d)
+      :multiply => answer.is_worth(a * c, b * d)
+      :divide => answer.is_worth(a * d, b * c)
+    }
+  }
+
   match self {
     :add => left.plus(right)
     :subtract => left.minus(right)
