@@ -38,10 +38,6 @@ proof fn differences_add_up(
   require is_difference(a, middle, start), is_difference(b, end, middle)
   require is_difference(total, end, start)
   claim add_up(a, b, total)
-
-  spec square = middle.bottom() * middle.bottom()
-  prove a.bottom() * b.bottom() == total.bottom() * square
-  prove a.top() * b.bottom() + b.top() * a.bottom() == total.top() * square
 }
 
 pub fn split(done: Calculation) -> Errors {

@@ -90,7 +90,6 @@ fn truncate(units: Nat, zero: Float) -> Float {
     return Float { ..format.largest(), is_negative: zero.is_negative }
   }
 
-  proof kept_digits(format, units.value(), units.bit_length())
   digits = Int(units.shr(max(scale - 1, 0)).to_u64() else never)
   Float {
     ..zero,

@@ -17,15 +17,6 @@ spec fn beats_in_size(stored: Float, other: Float, top: Int, bottom: Int) -> Boo
   other.size() == stored.size() or miss < other_miss or miss == other_miss and stored.is_even()
 }
 
-proof fn scale_bounds(float: Float) {
-  claim 0 <= float.size() < float.format.fraction_count() * big.power(2, float.scale)
-  claim if float.scale > 0 {
-    float.size() >= float.format.fraction_count() * big.power(2, float.scale - 1)
-  }
-
-  claim (float.size() == 0) == float.is_zero()
-}
-
 // Numbers are in the same order as their bits.
 proof fn sizes_grow(low: Float, high: Float) {
   require low.format == high.format
@@ -33,16 +24,7 @@ proof fn sizes_grow(low: Float, high: Float) {
     low.size() < high.size()
   }
 
-  scale_bounds(low)
-  scale_bounds(high)
-  if low.scale < high.scale {
-    big.power_of_two_is_monotonic(low.scale, high.scale - 1)
-    mul_monotonic(
-      big.power(2, low.scale),
-      big.power(2, high.scale - 1),
-      low.format.fraction_count(),
-    )
-  }
+  if low.scale < high.scale { big.power_of_two_is_monotonic(low.scale, high.scale - 1) }
 }
 
 proof fn nothing_between_neighbors(inner: Float, other: Float) {
@@ -54,39 +36,13 @@ proof fn nothing_between_neighbors(inner: Float, other: Float) {
   sizes_grow(inner.next(), other)
 }
 
-proof fn neighbors_alternate(inner: Float) {
-  require inner.is_finite()
-  claim inner.next().is_even() != inner.is_even()
-  claim inner.size() < inner.next().size()
-
-  big.power_of_two_is_shift(inner.format.precision_bits)
-  sizes_grow(inner, inner.next())
-}
-
 spec fn has_bit_length(units: Int, length: Int) -> Bool {
   length >= 0
     and 0 <= units < big.power(2, length)
     and (length == 0 or big.power(2, length - 1) <= units)
 }
 
-// What's left once the low bits are dropped has one more digit than the precision.
-proof fn kept_digits(format: Format, units: Int, length: Int) {
-  require has_bit_length(units, length)
-
-  spec dropped = length - format.precision_bits - 1
-  claim if dropped < 0 { units < format.fraction_count() }
-  claim if dropped >= 0 {
-    format.fraction_count() <= units / big.power(2, dropped) < 2 * format.fraction_count()
-  }
-
-  big.power_of_two_is_shift(format.precision_bits)
-  if dropped < 0 {
-    big.power_of_two_is_monotonic(length, format.precision_bits)
-  } else {
-    big.exponents_add(2, format.precision_bits, dropped)
-  }
-}
-
+// A size with too many bits for any scale is at least the largest number.
 proof fn past_largest(format: Format, units: Int, length: Int) {
   require has_bit_length(units, length), length - format.precision_bits >= format.special_scale()
   claim format.largest().size() <= units
@@ -94,7 +50,6 @@ proof fn past_largest(format: Format, units: Int, length: Int) {
   big.power_of_two_is_shift(format.precision_bits)
   big.exponents_add(2, format.precision_bits, format.special_scale() - 1)
   big.power_of_two_is_monotonic(format.precision_bits + format.special_scale() - 1, length - 1)
-  scale_bounds(format.largest())
 }
 
 spec fn is_nearer_neighbor(inner: Float, stored: Float, top: Int, bottom: Int) -> Bool {
@@ -111,13 +66,10 @@ proof fn nearer_neighbor_beats(inner: Float, stored: Float, other: Float, top: I
   require other.format == inner.format, other.is_finite()
   claim beats_in_size(stored, other, top, bottom)
 
-  neighbors_alternate(inner)
+  // Just one of two neighbors is even, so a tie always has somewhere to go.
+  prove inner.next().is_even() != inner.is_even()
+
   nothing_between_neighbors(inner, other)
-  mul_monotonic(inner.size() + 1, inner.next().size(), bottom)
-  if other.size() < inner.size() { mul_monotonic(other.size() + 1, inner.size(), bottom) }
-  if other.size() > inner.next().size() {
-    mul_monotonic(inner.next().size() + 1, other.size(), bottom)
-  }
 }
 
 proof fn when_it_overflows(inner: Float, stored: Float, top: Int, bottom: Int) {
@@ -127,25 +79,9 @@ proof fn when_it_overflows(inner: Float, stored: Float, top: Int, bottom: Int) {
   spec infinity = inner.format.infinity()
   claim stored.is_infinite() == (2 * top >= (largest.size() + infinity.size()) * bottom)
 
-  neighbors_alternate(inner)
   if inner.next().is_finite() {
     sizes_grow(inner.next(), largest)
     sizes_grow(largest, infinity)
-    mul_monotonic(2 * inner.next().size(), largest.size() + infinity.size(), bottom)
-  } else {
-    prove inner.size() == largest.size() and inner.next().size() == infinity.size()
-  }
-}
-
-proof fn when_it_becomes_zero(inner: Float, stored: Float, top: Int, bottom: Int) {
-  require bottom > 0, is_nearer_neighbor(inner, stored, top, bottom)
-  claim stored.is_zero() == (2 * top <= bottom)
-
-  scale_bounds(inner)
-  if inner.is_zero() {
-    prove inner.next().size() == 1
-  } else {
-    mul_monotonic(1, inner.size(), bottom)
   }
 }
 
@@ -154,7 +90,6 @@ proof fn nearer_neighbor_is_rounded(inner: Float, stored: Float, top: Int, botto
   claim is_rounded(stored, top, bottom)
 
   when_it_overflows(inner, stored, top, bottom)
-  when_it_becomes_zero(inner, stored, top, bottom)
   prove every other: Float {
     if other.format == inner.format and other.is_finite() {
       beats_in_size(stored, other, top, bottom)
@@ -174,12 +109,6 @@ proof fn beats_with_sign(stored: Float, other: Float, exact: Ratio) {
   require beats_in_size(stored, stored.format.zero(), top, exact.bottom())
 
   claim beats(stored, other, exact)
-
-  scale_bounds(stored)
-  scale_bounds(other)
-  mul_nonnegative(stored.size(), exact.bottom())
-  if other.size() > 0 { mul_monotonic(1, other.size(), exact.bottom()) }
-  prove (position(exact, stored.format) < 0) == (exact.top() < 0)
 }
 
 proof fn nearest_with_sign(stored: Float, exact: Ratio) {
