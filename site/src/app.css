@@ -12,6 +12,8 @@ header { grid-column: 1 / -1; }
 header h1 { margin: 0; font-size: clamp(1.7rem, 4vw, 2.4rem); }
 header p { margin: 0.35rem 0 0; color: var(--muted-foreground); }
 
+footer { font-size: 0.85rem; }
+
 .controls {
   display: grid;
   gap: 1.4rem;

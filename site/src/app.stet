@@ -30,7 +30,8 @@ view Calculator(
     <header>
       <h1>"What the Computer Stores"</h1>
       <p>
-        "A computer has only a few binary digits for each number, so it rounds. See where, and by exactly how much."
+        "A computer has only a few binary digits for each number, so it rounds. "
+        "See where, and by exactly how much."
       </p>
       <Examples/>
     </header>
@@ -41,24 +42,39 @@ view Calculator(
     <div class="results">
       if @done is some(done) {
         <Answer done={done}/>
-        <section>
-          <h2>"Where the error comes from"</h2>
-          if done.true_answer is some(wanted) and done.outcome is :rounded(step) {
-            <Neighbors wanted={wanted} step={step} result_name={done.operation.result_name}/>
-          } else {
-            <p id="no-line">
-              "The stored numbers have no exact {done.operation.result_name}, so there's nothing to put on a number line."
-            </p>
-          }
-          <Ledger done={done}/>
-        </section>
+        <Breakdown done={done}/>
         <Storing done={done} stage={edit @stage}/>
         <Sizes done={done}/>
+        <FinePrint/>
       } else {
         <p class="empty">"The answer appears here once both boxes hold a number."</p>
       }
     </div>
   </main>
+}
+
+view Breakdown(done: Calculation) {
+  <section>
+    <h2>"Where the error comes from"</h2>
+    if done.true_answer is some(wanted) and done.outcome is :rounded(step) {
+      <Neighbors wanted={wanted} step={step} result_name={done.operation.result_name}/>
+    } else {
+      <p id="no-line">
+        "The stored numbers have no exact {done.operation.result_name}, "
+        "so there's nothing to put on a number line."
+      </p>
+    }
+    <Ledger done={done}/>
+  </section>
+}
+
+view FinePrint() {
+  <footer class="muted">
+    "Every number here is exact unless it says “about”. "
+    "Digits with a line over them repeat forever, "
+    "and a number whose digits take too long to repeat is written as a fraction. "
+    "The bits follow IEEE 754, the standard behind the floats of Python, Java and JavaScript."
+  </footer>
 }
 
 view Lost(error: CallError) at else {

@@ -62,6 +62,12 @@ test "an address with impossible settings falls back to the usual ones" {
   expect tab.texts(css("#stored-answer")) == ["0.30078125"]
 }
 
+test "an unknown address leads back to the calculator" {
+  tab = open_tab("/nowhere")
+  tab.click("Open the calculator")
+  expect tab.texts(css("#stored-answer")) == ["0.30078125"]
+}
+
 test "nothing is cut off or spills sideways on a phone, however long the numbers" {
   set_time_limit(120s)
   tab = open_tab("/")

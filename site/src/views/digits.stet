@@ -34,7 +34,8 @@ pub view FindScale(step: Rounding, working: Working) {
 
 fn instruction(exponent: Int, is_too_small: Bool = false) -> Text {
   if is_too_small {
-    "The number is still below 1 at the lowest scale that these bits have, so it gets fewer useful digits than usual."
+    "The number is still below 1 at the lowest scale that these bits have, "
+      + "so it gets fewer useful digits than usual."
   } else if exponent < 0 {
     "Double the number until it reaches 1. That takes {(-exponent).with_noun("doubling", "doublings")}."
   } else if exponent > 0 {
@@ -51,7 +52,8 @@ pub view FindDigits(step: Rounding, working: Working) {
 
   if count > 0 {
     <p>
-      "Double what's after the point. The 0 or 1 that lands before the point is the next binary digit, and the rest is doubled again."
+      "Double what's after the point. The 0 or 1 that lands before the point is the next "
+      "binary digit, and the rest is doubled again."
     </p>
     <ol id="doublings">
       for one in working.steps if @shows_all or one.position <= doublings_shown_at_first {

@@ -23,6 +23,7 @@ pub view Neighbors(wanted: Ratio, step: Rounding, result_name: Str) {
 
   live overview = number_line.around([wanted, step.exact], @format)
 
+  // The buttons send 2 to zoom in, a half to zoom out, and 0 to show everything.
   fn zoom(factor: F64) {
     asked = if factor == 0.0 {
       extra_ticks.size

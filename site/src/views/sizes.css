@@ -1,1 +1,1 @@
-small { display: block; white-space: nowrap; }
+small { display: block; font-size: 0.8rem; font-weight: 400; white-space: nowrap; }

@@ -57,7 +57,8 @@ view Steps(step: Rounding) {
     if step.stored.is_finite() and step.stored.leading_digit() == 1 {
       <p>
         "The digit before the point is 1, so it isn't stored. "
-        "The scale's power has {step.stored.format.max_exponent()} added to it, so that it needs no minus sign."
+        "The scale's power has {step.stored.format.max_exponent()} added to it, "
+        "so that it needs no minus sign."
       </p>
     }
     <Packed float={step.stored}/>
