@@ -19,6 +19,9 @@ test "the line shows the neighbors, with each error to scale" {
   expect tab.texts(css("#close-up td .exact")) == values
   expect tab.texts(css("#close-up td .bits"))[2] == "0 0101 00110100"
   expect tab.texts(css(".tick-label.chosen b")) == ["C"]
+  expect tab.texts(css(".tick-label span")) == values
+  expect [1, 2, 3, 4].map(n => drawn_between(tab, ":nth-child({n} of .tick)").0) == [8, 36, 64, 92]
+  expect drawn_between(tab, ".tick-label.chosen b") == (63, 65)
   expect drawn_between(tab, ".input-error") == (42, 50)
   expect drawn_between(tab, ".operation-error") == (50, 64)
   expect drawn_between(tab, ".catchment") == (50, 78)

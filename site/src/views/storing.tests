@@ -7,6 +7,8 @@ fn bits(tab: BrowserTab) -> Text { tab.texts(css("#packed .cells span")).join(""
 test "a tenth is followed from its digits to its bits" {
   tab = open_tab("/")
   expect tab.texts(css("#chain .exact")) == ["0.1", "0.2", "0.4", "0.8", "1.6"]
+  expect tab.texts(css("#chain small"))[0] == "×2 →"
+  expect tab.has_text(css("#steps"), "That takes 4 doublings.")
   expect tab.texts(css("#scaled")) == ["So it's 1.6 × 2⁻⁴."]
   expect tab.texts(css("#doublings .exact"))[..8]
     == ["0.6", "1.2", "0.2", "0.4", "0.4", "0.8", "0.8", "1.6"]
@@ -43,6 +45,8 @@ test "a negative tie is rounded with its sign set aside" {
   tab = open_tab("/?a=-17&precision=3")
   expect tab.texts(css("#chain .exact")) == ["17", "8.5", "4.25", "2.125", "1.0625"]
   expect tab.has_text(css("#steps"), "That takes 4 halvings.")
+  expect tab.texts(css("#chain small"))[0] == "÷2 →"
+  expect tab.texts(css("#packed small"))[..2] == ["minus", "4 + 7 = 11"]
   expect tab.has_text(css("#decision"), "That's a tie, so round down")
   expect bits(tab) == "11011000" and tab.texts(css("#worth dd")) == ["−16", "+1"]
 }
@@ -58,6 +62,8 @@ test "numbers at and past the ends of the scale are explained" {
   tab = open_tab("/?a=0.0005&op=divide&b=0&precision=3")
   expect tab.texts(css(".candidate.chosen")) == ["Down · chosen binary 0.000 × 2⁻⁶ = 0"]
   expect tab.has_text(css("#decision"), "less than half, so round down")
+  expect tab.has_text(css("#steps"), "still below 1 at the lowest scale")
+  expect tab.texts(css("#packed small")) == ["plus", "all zeros means 2⁻⁶", "the digits after “0.”"]
 
   tab.type("First number", "250")
   expect tab.texts(css(".candidate.chosen"))
