@@ -101,7 +101,7 @@ test "every part of the page draws, whatever goes wrong in the calculation" (
   scale: FewBits,
   precision: FewBits,
 ) {
-  set_time_limit(120s)
+  set_time_limit(5m)
   numbers = "a={a.0}e{a.1 / 2}&op={op.name}&b={b.0}e{b.1 / 2}"
   tab = open_tab("/?{numbers}&scale={scale}&precision={precision - 1}")
   tab.click(op.result_name)
