@@ -1,4 +1,5 @@
-.cycle { text-decoration: overline; }
+/* Only this line tells 0.333… from 0.3. It's a border, since a test can't measure an overline. */
+.cycle { border-top: max(1px, 0.08em) solid; }
 .bracket { font-size: 0; }
 
 .hint {
