@@ -69,3 +69,20 @@ test "an overflow runs off the end of the line, and a division by zero has no li
   tab.click("Divide")
   expect tab.count(css(".plot")) == 0 and tab.is_visible(css("#no-line"))
 }
+
+test "an arrow says 0 just when its error is 0" {
+  tab = open_tab("/")
+  for (query, input, operation) in [
+    ("a=0.5&b=0.25", "input error: 0", "operation's error: 0"),
+    ("a=1&op=divide&b=3", "input error: 0", "operation's error"),
+    ("a=0.1&op=multiply&b=2", "input error", "operation's error: 0"),
+    ("a=0.1&b=0.2", "input error", "operation's error"),
+    ("a=200&b=100", "input error: 0", "operation's error"),
+
+    // This input error is far too small to see, but it isn't 0.
+    ("a=1.00000000000000000000000000001&b=1", "input error", "operation's error: 0"),
+  ] {
+    tab.visit("/?{query}")
+    expect tab.texts(css("#close-up .arrow")) == [input, operation]
+  }
+}

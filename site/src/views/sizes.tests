@@ -20,3 +20,23 @@ test "a size that overflows says so" {
   expect tab.texts(css("#sizes .exact")) == ["−∞", "−∞", "−∞", "−120000", "0", "−120000", "0"]
   expect tab.texts(css("#sizes .badge")) == ["Overflow", "Overflow", "Overflow"]
 }
+
+test "every size keeps the sign of a zero" {
+  tab = open_tab("/?a=1&op=divide&b=-0")
+  expect tab.texts(css("#stored-answer")) == ["−∞"]
+  expect tab.texts(css("#sizes .exact")) == ["−∞", "−∞", "−∞", "−∞", "−∞"]
+  expect tab.count(css("#sizes .badge", text: "Division by zero")) == 5
+
+  tab.visit("/?a=-0&op=multiply&b=1")
+  expect tab.count(css("#sizes .exact", text: "−0")) == 5
+}
+
+// 0.00001 is stored as zero in the page's own 13 bits, and as 168 of a half's smallest steps.
+test "each size starts from what was typed, and names its own events" {
+  tab = open_tab("/?a=0.00001&op=multiply&b=1")
+  expect tab.texts(css("#sizes tbody tr"))[..3] == [
+    "Byte 8 bits 0 Underflow to zero −0.00001",
+    "Lesson 13 bits 0 Underflow to zero −0.00001",
+    "Half 16 bits 0.000010013580322265625 +0.000000013580322265625 (about 1.36 × 10⁻⁸)",
+  ]
+}

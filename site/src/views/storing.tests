@@ -77,3 +77,38 @@ test "numbers at and past the ends of the scale are explained" {
   tab.click("quotient")
   expect tab.texts(css("#steps h3")) == ["Store a special pattern"] and bits(tab) == "01111000"
 }
+
+// 0.9999 lies between 511/512 and 1, which has the next scale.
+test "each neighbor has its own scale when rounding up carries" {
+  tab = open_tab("/?a=0.9999")
+  expect tab.texts(css("#scaled")) == ["So it's 1.9998 × 2⁻¹."]
+  expect tab.texts(css(".candidate"))
+    == ["Down binary 1.11111111 × 2⁻¹ = 0.998046875", "Up · chosen binary 1.00000000 × 2⁰ = 1"]
+  expect bits(tab) == "0011100000000"
+}
+
+// 0.015 lies between 7/512 and 8/512, which is the first number to start with a 1.
+test "each neighbor has its own leading digit, and no sign" {
+  tab = open_tab("/?a=-0.015&precision=3")
+  expect tab.has_text(css("#steps"), "The minus sign gets a bit of its own")
+  expect tab.has_text(css("#steps"), "still below 1 at the lowest scale")
+  expect tab.texts(css(".candidate"))
+    == ["Down binary 0.111 × 2⁻⁶ = 0.013671875", "Up · chosen binary 1.000 × 2⁻⁶ = 0.015625"]
+  expect tab.has_text(css("#steps"), "isn't stored. The scale's power has 7 added to it,")
+  expect bits(tab) == "10001000"
+}
+
+test "a number that fits has no neighbors to choose between" {
+  tab = open_tab("/?a=1.25")
+  expect tab.has_text(css("#steps"), "already at least 1 and below 2")
+  expect tab.texts(css("#doublings li")) == ["#1 0.25 × 2 = 0.5 0", "#2 0.5 × 2 = 1 1"]
+  expect tab.texts(css("#ending"))
+    == ["Nothing is left after the point, so any further digits are 0."]
+  expect tab.texts(css("#decision")) == ["The number fits exactly, so there's nothing to round."]
+  expect tab.count(css(".candidate")) == 0
+
+  tab.type("Precision", "1")
+  expect tab.texts(css("#ending"))
+    == ["Something is still left over, but there's only room for 1 digit."]
+  expect tab.count(css(".candidate")) == 2
+}
