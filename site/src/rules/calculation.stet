@@ -18,6 +18,8 @@ pub type Calculation {
   pub readonly true_answer: Ratio?,
   pub readonly outcome: Outcome,
 }
+  // Both inputs are rounded by the rules, into the same bits.
+  claim @first.is_correct(@first.stored.format) and @second.is_correct(@first.stored.format)
   // An infinity or a NaN always has one of the causes that `events` names.
   claim @outcome.stored().is_finite()
     or @first.overflowed()
@@ -32,6 +34,10 @@ pub fn calculate(first: Typed, operation: Operation, second: Typed, format: Form
   claim result.true_answer == operation.exactly(first.value, second.value)
   claim result.outcome == operation.perform(result.first.stored, result.second.stored)
 
+  // A zero is stored with the sign that it was typed with.
+  claim if first.value.top() == 0 { result.first.stored == format.zero(first.has_minus) }
+  claim if second.value.top() == 0 { result.second.stored == format.zero(second.has_minus) }
+
   left = rounding.round(first.value, format, is_zero_negative: first.has_minus)
   right = rounding.round(second.value, format, is_zero_negative: second.has_minus)
   Calculation {
@@ -44,7 +50,19 @@ pub fn calculate(first: Typed, operation: Operation, second: Typed, format: Form
 }
 
 pub fn Calculation.redone_in(self, format: Format) -> Calculation {
+  claim is_redone(result.first, @first, format) and is_redone(result.second, @second, format)
+  claim result.operation == @operation
+  claim result.true_answer == @operation.exactly(@first.exact, @second.exact)
+  claim result.outcome == @operation.perform(result.first.stored, result.second.stored)
+
   calculate(as_typed(@first), @operation, as_typed(@second), format)
+}
+
+// The number that was typed is rounded afresh, and keeps its sign even if it's zero.
+spec fn is_redone(again: Rounding, before: Rounding, format: Format) -> Bool {
+  again.exact == before.exact
+    and again.is_correct(format)
+    and again.stored.is_negative == before.stored.is_negative
 }
 
 fn as_typed(step: Rounding) -> Typed {

@@ -50,6 +50,21 @@ pub fn Operation.perform(self, left: Float, right: Float) -> Outcome {
 
   // A division by zero never passes for an ordinary number.
   claim if @divides_by_zero(right) { not result.stored().is_finite() }
+  claim if @divides_by_zero(right) {
+    result.stored().is_nan() == (left.is_zero() or left.is_nan())
+  }
+
+  // A product or a quotient has the usual sign, even if it's a zero or an infinity.
+  claim if self is :multiply | :divide and not result.stored().is_nan() {
+    result.stored().is_negative == (left.is_negative != right.is_negative)
+  }
+
+  // An infinity in a sum or a difference keeps its direction, unless another one cancels it.
+  claim if self is :add | :subtract and not result.stored().is_nan() {
+    adds_negative = if self == :add { right.is_negative } else { not right.is_negative }
+    (not left.is_infinite() or result.stored() == left)
+      and (not right.is_infinite() or result.stored() == left.format.infinity(adds_negative))
+  }
 
   format = left.format
   is_negative = @special_sign(left, right)
@@ -63,7 +78,17 @@ pub fn Operation.perform(self, left: Float, right: Float) -> Outcome {
   }
 
   exact = @exactly(left.value(), right.value()) else panic("the divisor isn't zero")
+  proof signs_multiply(self, left.value(), right.value(), exact)
   :rounded(rounding.round(exact, format, is_zero_negative: is_negative))
+}
+
+proof fn signs_multiply(operation: Operation, left: Ratio, right: Ratio, exact: Ratio) {
+  require operation.exactly(left, right) == some(exact)
+  claim if operation is :multiply | :divide and exact.top() != 0 {
+    left.top() != 0
+      and right.top() != 0
+      and (exact.top() < 0) == ((left.top() < 0) != (right.top() < 0))
+  }
 }
 
 pub fn Operation.divides_by_zero(self, right: Float) -> Bool { self == :divide and right.is_zero() }

@@ -38,11 +38,12 @@ spec fn beats(stored: Float, other: Float, exact: Ratio) -> Bool {
 }
 
 // These are the rules of rounding. Overflow starts half a gap past the largest number, and
-// underflow at half of the smallest.
+// underflow at half of the smallest. Whatever else is lost, a number never changes its sign.
 pub spec fn Rounding.is_correct(self, format: Format) -> Bool {
   reach = position(@exact, format).abs()
   last_gap_ends = format.largest().size() + format.infinity().size()
   @stored.format == format
+    and (@exact.top() == 0 or @stored.is_negative == (@exact.top() < 0))
     and (@overflowed() or @stored.is_finite() and is_nearest(@stored, @exact))
     and @overflowed() == (2 * reach >= last_gap_ends * @exact.bottom())
     and @underflowed() == (0 < 2 * reach <= @exact.bottom())
@@ -51,9 +52,7 @@ pub spec fn Rounding.is_correct(self, format: Format) -> Bool {
 // An exact zero has no sign of its own, so the caller says which zero to store.
 pub fn round(exact: Ratio, format: Format, is_zero_negative: Bool = false) -> Rounding {
   claim result.exact == exact and result.is_correct(format)
-
-  // Whatever else is lost, a number never changes its sign.
-  claim if exact.top() != 0 { result.stored.is_negative == (exact.top() < 0) }
+  claim if exact.top() == 0 { result.stored == format.zero(is_zero_negative) }
 
   is_negative = if exact.is_zero() { is_zero_negative } else { exact.is_negative() }
   top = exact.numerator.magnitude.shl(format.unit_halvings())
