@@ -9,9 +9,29 @@ part proofs/rounding
 // one.
 pub type Place = on_inner | before_halfway | halfway | past_halfway
 
-pub data Rounding { exact: Ratio, inner: Float, place: Place, stored: Float }
+// The page explains each rounding by its neighbors and its place, so those have to be the true
+// ones.
+pub type Rounding {
+  pub readonly exact: Ratio,
+  pub readonly inner: Float,
+  pub readonly place: Place,
+  pub readonly stored: Float,
+}
+  claim is_placed(position(@exact, @inner.format).abs(), @exact.bottom(), @inner, @place)
+  claim is_chosen(@stored, @inner, @place)
 
-pub fn Rounding.outer(self) -> Float { @inner.next() }
+// This is the next number out, and nothing that can be stored lies between the two.
+pub fn Rounding.outer(self) -> Float {
+  claim result.format == @inner.format and result.is_negative == @inner.is_negative
+  claim not result.is_nan() and @inner.size() < result.size()
+  claim every other: Float {
+    if other.format == result.format { not (@inner.size() < other.size() < result.size()) }
+  }
+
+  proof next_is_adjacent(@inner)
+  @inner.next()
+}
+
 pub fn Rounding.overflowed(self) -> Bool { @stored.is_infinite() }
 pub fn Rounding.underflowed(self) -> Bool { @stored.is_zero() and not @exact.is_zero() }
 
@@ -22,6 +42,28 @@ spec fn position(exact: Ratio, format: Format) -> Int {
 
 spec fn distance(float: Float, exact: Ratio) -> Int {
   (float.signed_size() * exact.bottom() - position(exact, float.format)).abs()
+}
+
+// A size of `top / bottom` units lies at this place on the way from `inner` to the next number.
+// Only the largest number can be the inner neighbor of something that's further out than that.
+pub spec fn is_placed(top: Int, bottom: Int, inner: Float, place: Place) -> Bool {
+  if not inner.is_finite() { return false }
+  (from_inner, to_outer) = (top - inner.size() * bottom, inner.next().size() * bottom - top)
+  match place {
+    :on_inner => 0 == from_inner < to_outer
+    :before_halfway => 0 < from_inner < to_outer
+    :halfway => 0 < from_inner == to_outer
+    :past_halfway => to_outer < from_inner and (0 < to_outer or inner.next().is_infinite())
+  }
+}
+
+spec fn is_chosen(stored: Float, inner: Float, place: Place) -> Bool {
+  if not inner.is_finite() { return false }
+  match place {
+    :on_inner | :before_halfway => stored == inner
+    :halfway => stored.is_even() and (stored == inner or stored == inner.next())
+    :past_halfway => stored == inner.next()
+  }
 }
 
 // No number that can be stored is nearer, and if a different one is as near, this one is even.
@@ -52,6 +94,7 @@ pub spec fn Rounding.is_correct(self, format: Format) -> Bool {
 // An exact zero has no sign of its own, so the caller says which zero to store.
 pub fn round(exact: Ratio, format: Format, is_zero_negative: Bool = false) -> Rounding {
   claim result.exact == exact and result.is_correct(format)
+  claim result.inner.format == format and result.inner.is_negative == result.stored.is_negative
   claim if exact.top() == 0 { result.stored == format.zero(is_zero_negative) }
 
   is_negative = if exact.is_zero() { is_zero_negative } else { exact.is_negative() }
@@ -66,6 +109,8 @@ fn round_units(top: Nat, bottom: Nat, zero: Float) -> (Float, Place, Float) {
   proved require bottom.value() > 0
   claim result.2.format == zero.format and result.2.is_negative == zero.is_negative
   claim is_rounded(result.2, top.value(), bottom.value())
+  claim is_placed(top.value(), bottom.value(), result.0, result.1)
+  claim is_chosen(result.2, result.0, result.1)
 
   whole_units = (top.div_rem(bottom) else never).quotient
   inner = truncate(whole_units, zero)

@@ -36,6 +36,18 @@ proof fn nothing_between_neighbors(inner: Float, other: Float) {
   sizes_grow(inner.next(), other)
 }
 
+proof fn next_is_adjacent(inner: Float) {
+  require inner.is_finite()
+  claim inner.size() < inner.next().size()
+  claim every other: Float {
+    if other.format == inner.format { not (inner.size() < other.size() < inner.next().size()) }
+  } by {
+    nothing_between_neighbors(inner, other)
+  }
+
+  sizes_grow(inner, inner.next())
+}
+
 spec fn has_bit_length(units: Int, length: Int) -> Bool {
   length >= 0
     and 0 <= units < big.power(2, length)
