@@ -64,14 +64,25 @@ pub fn Ratio.divided_by(self, other: Ratio) -> Ratio? {
 // Returns this number times `base` to the power `exponent`, which may be negative.
 pub fn Ratio.scaled(self, base: u64, exponent: Int) -> Ratio {
   require base > 0
+  claim result.top() == @top() * big.power(base, max(exponent, 0))
+  claim result.bottom() == @bottom() * big.power(base, max(-exponent, 0))
 
   factor = Nat.from_u64(base).pow(exponent.abs())
   if exponent < 0 { return Ratio(@numerator, @denominator.mul(factor)) }
   Ratio(@numerator.mul(factor.to_integer()), @denominator)
 }
 
-pub fn Ratio.equals(self, other: Ratio) -> Bool { @minus(other).is_zero() }
-pub fn Ratio.is_below(self, other: Ratio) -> Bool { @minus(other).is_negative() }
+pub fn Ratio.equals(self, other: Ratio) -> Bool {
+  claim result == @is_worth(other.top(), other.bottom())
+
+  @minus(other).is_zero()
+}
+
+pub fn Ratio.is_below(self, other: Ratio) -> Bool {
+  claim result == (@top() * other.bottom() < other.top() * @bottom())
+
+  @minus(other).is_negative()
+}
 
 // This is only approximate, so it's for placing things on the screen and never for showing.
 pub fn Ratio.to_float(self) -> F64 {
