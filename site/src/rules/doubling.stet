@@ -1,6 +1,10 @@
 // Finds a number's binary digits as a student would by hand, by doubling it again and again.
+import big
+import ./float { Float, PrecisionBits }
 import ./ratio { Ratio }
-import ./rounding { Rounding }
+import ./rounding { Place, Rounding, is_placed }
+
+part proofs/doubling
 
 // Reaching the scale can take a thousand steps, so a long chain keeps only this many at each end.
 const links_at_each_end = 3
@@ -23,15 +27,115 @@ pub data Working {
   leftover: Ratio,
 }
 
+// Whether `number` is `size` times 2 to this power.
+spec fn is_shifted(number: Ratio, size: Ratio, twos: Int) -> Bool {
+  number.is_worth(
+    size.top() * big.power(2, max(twos, 0)),
+    size.bottom() * big.power(2, max(-twos, 0)),
+  )
+}
+
+// Whether `number` has this digit before its point, and `rest` after it.
+spec fn splits_into(number: Ratio, digit: Int, rest: Ratio) -> Bool {
+  0 <= digit <= 1
+    and 0 <= rest.top() < rest.bottom()
+    and rest.bottom() == number.bottom()
+    and number.top() == digit * rest.bottom() + rest.top()
+}
+
+// What's after the point once this many of the steps have been taken.
+spec fn rest_after(count: Int, steps: [Step], leftover: Ratio) -> Ratio {
+  if 0 <= count < steps.size { steps[count].before } else { leftover }
+}
+
+// Each step doubles what the last one left, and takes off the digit that lands before the point.
+spec fn are_doublings(steps: [Step], leftover: Ratio) -> Bool {
+  every i, step in steps {
+    step.position == i + 1
+      and step.doubled.is_worth(2 * step.before.top(), step.before.bottom())
+      and splits_into(step.doubled, step.digit, rest_after(i + 1, steps, leftover))
+  }
+}
+
+// The steps' digits, read as a whole number in binary.
+spec fn read_binary(steps: [Step]) -> Int {
+  last = steps.last() else return 0
+  2 * read_binary(steps[..steps.size - 1]) + last.digit
+}
+
+spec fn read_padded(steps: [Step], precision: Int) -> Int {
+  read_binary(steps) * big.power(2, precision - steps.size)
+}
+
+// Whether the number lies this share of the way from its inner neighbor to its outer one.
+spec fn is_share_of_gap(share: Ratio, rounding: Rounding) -> Bool {
+  start = rounding.inner.size() * rounding.exact.bottom()
+  end = rounding.outer().size() * rounding.exact.bottom()
+  share.is_worth(rounding.reach() - start, end - start)
+}
+
+spec fn place_of(share: Ratio) -> Place {
+  if share.top() == 0 { return :on_inner }
+  if 2 * share.top() == share.bottom() { return :halfway }
+  if 2 * share.top() < share.bottom() { :before_halfway } else { :past_halfway }
+}
+
 // Returns none for zero, and for a number that no scale is large enough for.
 pub fn work(rounding: Rounding) -> Working? {
+  spec inner = rounding.inner
+  spec too_large = inner.format.infinity().size() * rounding.exact.bottom()
+
+  claim (result is none) == (rounding.reach() == 0 or rounding.reach() >= too_large)
+
+  // Every line of the working is right, and follows from the one before.
+  claim if result is some(working) {
+    after_point = rest_after(0, working.steps, working.leftover)
+    working.exponent == inner.exponent()
+      and is_shifted(working.scaled, rounding.exact.abs(), -working.exponent)
+      and splits_into(working.scaled, inner.leading_digit(), after_point)
+      and are_doublings(working.steps, working.leftover)
+  }
+
+  // `round` doesn't double, yet these digits, with zeros after them, are its inner neighbor's.
+  claim if result is some(working) {
+    unused = inner.format.precision_bits - working.steps.size
+    (unused == 0 or unused > 0 and working.leftover.top() == 0)
+      and read_padded(working.steps, inner.format.precision_bits) == inner.fraction
+  }
+
+  // What's left over leads to the decision that `round` took.
+  claim if result is some(working) {
+    is_share_of_gap(working.leftover, rounding) and place_of(working.leftover) == rounding.place
+  }
+
   size = rounding.exact.abs().in_lowest_terms()
   exponent = rounding.inner.exponent()
-  scaled = size.scaled(2, -exponent).in_lowest_terms()
+  shifted = size.scaled(2, -exponent)
+  scaled = shifted.in_lowest_terms()
+  proof lowest_terms_keep_the_shift(rounding.exact.abs(), size, shifted, scaled, -exponent)
+  proof when_it_can_be_scaled(rounding, scaled)
   if scaled.is_zero() or not scaled.is_below(Ratio.whole(2)) { return none }
 
-  var leftover = split_digit(scaled).1, steps = List<Step>()
-  for position in 1..=rounding.inner.format.precision_bits {
+  (leading_digit, start) = split_digit(scaled)
+  (steps, leftover) = double_repeatedly(start, rounding.inner.format.precision_bits)
+  spec digits = read_padded(steps, inner.format.precision_bits)
+  proof doubling_agrees(rounding, scaled, leading_digit, start, digits, leftover)
+  Working { exponent, chain: chain_to_scale(size, exponent), scaled, steps, leftover }
+}
+
+// Returns the steps, and what's left over after them.
+fn double_repeatedly(start: Ratio, precision: PrecisionBits) -> (List<Step>, Ratio) {
+  proved require 0 <= start.top() < start.bottom()
+  claim are_doublings(result.0, result.1) and rest_after(0, result.0, result.1) == start
+  claim result.0.size == precision or result.0.size < precision and result.1.top() == 0
+  claim expands_to(start, precision, read_padded(result.0, precision), result.1)
+
+  var leftover = start, steps = List<Step>()
+  for position in 1..=precision {
+    invariant steps.size == position - 1
+    invariant are_doublings(steps, leftover) and rest_after(0, steps, leftover) == start
+    invariant expands_to(start, steps.size, read_binary(steps), leftover)
+
     if leftover.is_zero() { break }
     doubled = leftover.scaled(2, 1)
     (digit, rest) = split_digit(doubled)
@@ -39,11 +143,15 @@ pub fn work(rounding: Rounding) -> Working? {
     leftover = rest
   }
 
-  Working { exponent, chain: chain_to_scale(size, exponent), scaled, steps, leftover }
+  proof zeros_follow(start, steps.size, precision, read_binary(steps), leftover)
+  (steps, leftover)
 }
 
 // Splits a number that's below 2 at its point.
 fn split_digit(number: Ratio) -> (Int, Ratio) {
+  proved require 0 <= number.top() < 2 * number.bottom()
+  claim splits_into(number, result.0, result.1)
+
   one = Ratio.whole(1)
   if number.is_below(one) { (0, number) } else { (1, number.minus(one)) }
 }

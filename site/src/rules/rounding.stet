@@ -40,6 +40,9 @@ spec fn position(exact: Ratio, format: Format) -> Int {
   exact.top() * big.power(2, format.unit_halvings())
 }
 
+// How far the exact number is from zero.
+pub spec fn Rounding.reach(self) -> Int { position(@exact, @inner.format).abs() }
+
 spec fn distance(float: Float, exact: Ratio) -> Int {
   (float.signed_size() * exact.bottom() - position(exact, float.format)).abs()
 }

@@ -18,7 +18,7 @@ spec fn beats_in_size(stored: Float, other: Float, top: Int, bottom: Int) -> Boo
 }
 
 // Numbers are in the same order as their bits.
-proof fn sizes_grow(low: Float, high: Float) {
+pub proof fn sizes_grow(low: Float, high: Float) {
   require low.format == high.format
   claim if low.scale < high.scale or low.scale == high.scale and low.fraction < high.fraction {
     low.size() < high.size()
