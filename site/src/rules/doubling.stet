@@ -35,6 +35,21 @@ spec fn is_shifted(number: Ratio, size: Ratio, twos: Int) -> Bool {
   )
 }
 
+// A chain runs from `size` to its scaled form, by one doubling or halving at a time. If it leaves
+// any numbers out, that's in one place, which says how many.
+spec fn is_chain(chain: [Link], size: Ratio, exponent: Int) -> Bool {
+  missing = exponent.abs() + 1 - chain.size
+  (missing == 0 or chain.get(links_at_each_end) is some(:skipped(_)))
+    and chain.last() is some(:number(_))
+    and every i, link in chain {
+      moves = if i < links_at_each_end { i } else { i + missing }
+      match link {
+        :number(number) => is_shifted(number, size, if exponent < 0 { moves } else { -moves })
+        :skipped(count) => 0 < i == links_at_each_end and count == missing + 1
+      }
+    }
+}
+
 // Whether `number` has this digit before its point, and `rest` after it.
 spec fn splits_into(number: Ratio, digit: Int, rest: Ratio) -> Bool {
   0 <= digit <= 1
@@ -91,6 +106,7 @@ pub fn work(rounding: Rounding) -> Working? {
   claim if result is some(working) {
     after_point = rest_after(0, working.steps, working.leftover)
     working.exponent == inner.exponent()
+      and is_chain(working.chain, rounding.exact.abs().in_lowest_terms(), working.exponent)
       and is_shifted(working.scaled, rounding.exact.abs(), -working.exponent)
       and splits_into(working.scaled, inner.leading_digit(), after_point)
       and are_doublings(working.steps, working.leftover)
@@ -157,6 +173,8 @@ fn split_digit(number: Ratio) -> (Int, Ratio) {
 }
 
 fn chain_to_scale(size: Ratio, exponent: Int) -> List<Link> {
+  claim is_chain(result, size, exponent)
+
   count = exponent.abs() + 1
   skipped = count - 2 * links_at_each_end
   if skipped <= 2 { return links(size, exponent, 0, count) }
@@ -172,6 +190,11 @@ fn links(size: Ratio, exponent: Int, from: Int, to: Int) -> List<Link> {
 
 // Doubling leaves the denominator alone, so `==` is enough here, and much quicker than `equals`.
 pub fn Working.cycle(self) -> Cycle? {
+  claim if are_doublings(@steps, @leftover) and result is some(cycle) {
+    1 <= cycle.first < cycle.again <= @steps.size
+      and @steps[cycle.first - 1].before == @steps[cycle.again - 1].before
+  }
+
   for i, step in @steps {
     if @steps[..i].first_where(it => it.before == step.before) is some(earlier) {
       return Cycle { first: earlier.position, again: step.position }
