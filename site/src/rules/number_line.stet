@@ -3,6 +3,8 @@ import ./float { Float, Format }
 import ./ratio { Ratio }
 import ./rounding { Rounding }
 
+part proofs/number_line
+
 // The first and last ticks are this far from the ends, and a number that's out of view is drawn
 // between them and the ends.
 const margin = 8.0
@@ -27,47 +29,141 @@ fn at_rank(format: Format, place: Int) -> Float {
 // The stretch between the numbers with these ranks. It may end at an infinity's rank, which has no
 // tick, so that there's room to show where overflow starts.
 pub type Line { format: Format, low: Int, high: Int } where low < high
+  claim -rank(@format.infinity()) <= @low and @high <= rank(@format.infinity())
+
+// Whether this is a storable number whose value lies in the stretch.
+pub spec fn Line.holds(self, float: Float) -> Bool {
+  (left, right) = (at_rank(@format, @low), at_rank(@format, @high))
+  float.format == @format
+    and float.is_finite()
+    and left.signed_size() <= float.signed_size() <= right.signed_size()
+}
+
+// Whether the stretch takes in the storable numbers on both sides of one that was rounded.
+pub spec fn Line.holds_neighbors(self, step: Rounding) -> Bool {
+  @holds(step.inner)
+    and (step.place == :on_inner or step.outer().is_infinite() or @holds(step.outer()))
+}
 
 pub data Spot { percent: F64, is_in_view: Bool }
 
 // Reaches one tick past the neighbors of each of these numbers.
 pub fn around(numbers: [Ratio], format: Format) -> Line {
-  ranks = numbers.flat_map(number => neighbors(rounding.round(number, format)))
+  claim every number in numbers {
+    if rounding.round(number, format) returns step { result.holds_neighbors(step) }
+  }
+
+  claim if numbers.size == 1 { result.high - result.low <= 3 }
+
+  ranks = numbers.flat_map(number => neighbors(number, format))
   (some(low), some(high)) = (ranks.min(), ranks.max()) else panic("a line needs a number")
   last = rank(format.infinity())
-  Line { format, low: (low - 1).clamp(-last, last - 3), high: (high + 1).clamp(3 - last, last) }
+  line = Line {
+    format,
+    low: (low - 1).clamp(-last, last - 3),
+    high: (high + 1).clamp(3 - last, last),
+  }
+
+  prove every number in numbers {
+    every near in neighbors(number, format) { low <= near <= high }
+  }
+
+  prove every float: Float {
+    if float.format == format and float.is_finite() and low <= rank(float) <= high {
+      line.holds(float)
+    }
+  }
+
+  line
 }
 
-fn neighbors(step: Rounding) -> List<Int> {
+fn neighbors(number: Ratio, format: Format) -> List<Int> {
+  claim if rounding.round(number, format) returns step {
+    result.has(rank(step.inner)) and (step.place == :on_inner or result.has(rank(step.outer())))
+  }
+
+  claim every a in result {
+    every b in result { a - b <= 1 }
+  }
+
+  step = rounding.round(number, format)
   if step.place == :on_inner { [rank(step.inner)] } else { [rank(step.inner), rank(step.outer())] }
 }
 
 // Shows the neighbors of an exact result, and takes in the true answer too if that's near.
 pub fn close_up(exact: Ratio, wanted: Ratio, format: Format) -> Line {
+  claim if rounding.round(exact, format) returns step { result.holds_neighbors(step) }
+  claim not result.is_crowded()
+
   both = around([exact, wanted], format)
   if both.count() <= most_ticks_in_close_up { both } else { around([exact], format) }
 }
 
 pub fn everything(format: Format) -> Line {
+  claim every float: Float {
+    result.holds(float) == (float.format == format and float.is_finite())
+  }
+
   Line { format, low: -rank(format.infinity()), high: rank(format.infinity()) }
 }
 
 pub fn Line.widened(self, ticks_each_side: Size) -> Line {
+  claim every float: Float {
+    if @holds(float) { result.holds(float) }
+  }
+
   last = rank(@format.infinity())
   Line { ..self, low: max(@low - ticks_each_side, -last), high: min(@high + ticks_each_side, last) }
 }
 
 // How many storable numbers the line has. A line over all the doubles has too many for an Int.
-pub fn Line.count(self) -> i128 { i128(rank(@last())) - rank(@first()) + 1 }
+pub fn Line.count(self) -> i128 {
+  // Each value has one rank, so this numbers the line's values from 0.
+  claim every float: Float {
+    if float.format == @format {
+      @holds(float) == (0 <= rank(float) - rank(@first()) < result)
+    }
+  }
+
+  i128(rank(@last())) - rank(@first()) + 1
+}
+
 pub fn Line.is_crowded(self) -> Bool { @count() > most_ticks }
 
-fn Line.first(self) -> Float { at_rank(@format, max(@low, -rank(@format.largest()))) }
-fn Line.last(self) -> Float { at_rank(@format, min(@high, rank(@format.largest()))) }
+fn Line.first(self) -> Float {
+  claim result.format == @format and rank(result) == max(@low, 1 - rank(@format.infinity()))
+
+  at_rank(@format, max(@low, -rank(@format.largest())))
+}
+
+fn Line.last(self) -> Float {
+  claim result.format == @format and rank(result) == min(@high, rank(@format.infinity()) - 1)
+
+  at_rank(@format, min(@high, rank(@format.largest())))
+}
 
 // A crowded line has ticks only at its two ends.
 pub fn Line.ticks(self) -> List<Float> {
+  claim every tick in result { @holds(tick) }
+  claim every i in 1..result.size { result[i - 1].signed_size() < result[i].signed_size() }
+  claim result.size == if @count() <= 255 { @count() } else { 2 }
+
+  // No storable number is left out, or else the two ticks have all of them in between.
+  claim every float: Float {
+    if @holds(float) {
+      if @count() <= 255 {
+        any tick in result { tick.signed_size() == float.signed_size() }
+      } else {
+        result[0].signed_size() <= float.signed_size() <= result[1].signed_size()
+      }
+    }
+  }
+
+  proof ends_are_outermost(self, @first(), @last())
   if @is_crowded() { return [@first(), @last()] }
-  List.filled_by(Int(@count()), i => at_rank(@format, rank(@first()) + i))
+  ticks = List.filled_by(Int(@count()), i => at_rank(@format, rank(@first()) + i))
+  proof ranks_leave_no_gap(self, ticks, rank(@first()))
+  ticks
 }
 
 // With many ticks, there's only room to label the ends and the answer.
@@ -83,7 +179,12 @@ pub fn Line.labeled_ticks(self, answer: Float) -> List<Float> {
 }
 
 // The two zeros share a tick.
-pub fn is_same(a: Float, b: Float) -> Bool { rank(a) == rank(b) }
+pub fn is_same(a: Float, b: Float) -> Bool {
+  claim if a.format == b.format { result == (a.signed_size() == b.signed_size()) }
+
+  proof ranks_follow_values(a, b)
+  rank(a) == rank(b)
+}
 
 // The position is worked out exactly, since a double can't tell these numbers apart.
 pub fn Line.spot(self, number: Ratio) -> Spot {
