@@ -53,6 +53,22 @@ pub fn split(done: Calculation) -> Errors {
       and add_up(input, added, total)
   }
 
+  // The input error can still be measured if it's only the result that overflows.
+  claim if done.true_answer is some(wanted)
+      and done.outcome is :rounded(step)
+      and step.overflowed() {
+    result.input is :exact(input)
+      and is_difference(input, step.exact, wanted)
+      and result.operation is :infinite
+  }
+
+  // No figure is made up for the total when either answer isn't a number.
+  claim if done.true_answer is none or done.answer().is_nan() {
+    result.total is :unmeasurable
+  } else if done.answer().is_infinite() {
+    result.total is :infinite
+  }
+
   wanted = done.true_answer else return without_rounding(:unmeasurable)
   :rounded(step) = done.outcome
     else return without_rounding(if done.answer().is_nan() { :unmeasurable } else { :infinite })

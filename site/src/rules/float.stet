@@ -82,6 +82,24 @@ pub fn Float.value(self) -> Ratio {
   Ratio(units, Nat.from_u64(1).shl(@format.unit_halvings()))
 }
 
+// The page spells a number out as in 1.101 × 2⁻⁴, and that's worth just what its value is.
+pub proof fn digits_and_exponent_give_the_value(float: Float) {
+  spec per_scale = big.power(2, float.format.precision_bits)
+  spec digits = float.leading_digit() * per_scale + float.fraction
+  spec up = big.power(2, max(float.exponent(), 0))
+  spec down = big.power(2, max(-float.exponent(), 0))
+  claim float.size() * (per_scale * down)
+    == digits * up * big.power(2, float.format.unit_halvings())
+
+  spec gap_twos = max(float.scale, 1) - 1
+  big.power_of_two_is_shift(float.format.precision_bits)
+  big.exponents_add(2, float.format.precision_bits, gap_twos)
+  big.exponents_add(2, float.format.precision_bits + gap_twos, max(-float.exponent(), 0))
+  big.exponents_add(2, float.format.unit_halvings(), max(float.exponent(), 0))
+  prove float.size() == digits * big.power(2, gap_twos)
+  prove per_scale * big.power(2, gap_twos) * down == big.power(2, float.format.unit_halvings()) * up
+}
+
 // The next number away from zero. After the largest, that's infinity.
 pub fn Float.next(self) -> Float {
   require @is_finite()

@@ -12,6 +12,27 @@ pub type Verdict = right | lucky | nearest | missed(Float)
 
 // Returns none unless both answers are ordinary numbers.
 pub fn judge(done: Calculation) -> Verdict? {
+  claim (result is none) == (done.true_answer is none or not done.answer().is_finite())
+
+  // An answer is called exactly right just when it is.
+  claim if done.true_answer is some(wanted) and result is some(found) {
+    (found is :right | :lucky) == done.answer().value().is_worth(wanted.top(), wanted.bottom())
+  }
+
+  claim if result is some(:right | :lucky) {
+    (result is some(:right)) == (done.first.place == :on_inner and done.second.place == :on_inner)
+  }
+
+  claim if done.true_answer is some(wanted) and rounding.round(wanted, done.format()) returns best {
+    answer = done.answer().value()
+    is_best = best.stored.value().is_worth(answer.top(), answer.bottom())
+    match result {
+      some(:nearest) => is_best
+      some(:missed(other)) => other == best.stored and not is_best
+      else => true
+    }
+  }
+
   wanted = try done.true_answer
   if not done.answer().is_finite() { return none }
 
@@ -30,6 +51,9 @@ pub fn judge(done: Calculation) -> Verdict? {
 
 // Writes out a stored value, and cuts it at the first digit that the true answer doesn't have.
 pub fn cut_at_first_wrong_digit(stored: Ratio, wanted: Ratio) -> (Text, Text) {
+  // The headline answer is drawn from these two parts, so no digit may be lost between them.
+  claim if notation.text(stored) returns whole { result.0 + result.1 == whole }
+
   written = notation.text(stored)
   truth = to_places(wanted, written.cut('.').1?.size else 0)
   if truth.size != written.size { return ("", written) }
