@@ -1,4 +1,5 @@
 import test_tabs { css, open_tab }
+import ./rules/helpers { number, read_shown }
 
 with test_tabs
 
@@ -107,6 +108,39 @@ test "every part of the page draws, whatever goes wrong in the calculation" (
   tab.click(op.result_name)
   expect tab.count(css("#packed .cells span")) == scale + precision
   expect tab.texts(css("#ledger dd"))[4] == tab.texts(css("#stored-answer .exact"))[0]
+}
+
+type Hundredths = Int where -999 <= it <= 999
+
+// With 6 bits of scale nothing here overflows, so there's a figure in every row.
+test "the figures that are shown add up, and agree from one part to the next" (
+  a: Hundredths,
+  op: Operation,
+  b: Hundredths,
+  precision: PrecisionBits,
+) {
+  set_time_limit(5m)
+  expected = op.exactly(number("{a}e-2"), number("{b}e-2")) else return
+  tab = open_tab("/?a={a}e-2&op={op.name}&b={b}e-2&scale=6&precision={precision}")
+  [wanted, input, left, right, exact, added, answer, total] = tab.texts(css("#ledger .exact"))
+      .map(shown => read_shown(shown))
+    else panic("a figure is missing")
+
+  expect wanted.equals(expected)
+  expect op.exactly(left, right) is some(of_stored) and of_stored.equals(exact)
+  expect wanted.plus(input).equals(exact) and exact.plus(added).equals(answer)
+  expect input.plus(added).equals(total)
+  expect read_shown(tab.texts(css("#close-up td .chosen"))[0]).equals(answer)
+
+  for (stage, before, after) in [
+    ("first number", number("{a}e-2"), left),
+    ("second number", number("{b}e-2"), right),
+    (op.result_name, exact, answer),
+  ] {
+    tab.click(stage)
+    worth = tab.texts(css("#worth .exact")).map(shown => read_shown(shown))
+    expect worth[0].equals(after) and before.plus(worth[1]).equals(after)
+  }
 }
 
 test "clicking and typing at random never breaks the page" {

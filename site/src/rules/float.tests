@@ -24,3 +24,20 @@ test "counting up from zero visits every number once, in order" {
 
   expect count == 15 * 8
 }
+
+test "each field is written in binary, with all of its bits" (
+  format: Format,
+  scale: u16,
+  fraction_bits: Size,
+) {
+  float = Float {
+    ..format.zero(),
+    scale: Int(scale) % (1 << format.scale_bits),
+    fraction: fraction_bits % (1 << format.precision_bits),
+  }
+
+  expect float.scale_bits().size == format.scale_bits
+  expect float.scale_bits().bytes.parse_digits(2) == float.scale
+  expect float.precision_bits().size == format.precision_bits
+  expect float.precision_bits().bytes.parse_digits(2) == float.fraction
+}

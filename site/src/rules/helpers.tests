@@ -5,14 +5,28 @@ import ./operation { Operation }
 import ./ratio { Ratio }
 import ./typed { Typed }
 
-pub fn fraction(top: Int, bottom: Int) -> Ratio {
-  Ratio.whole(top).divided_by(Ratio.whole(bottom)) else panic("the test divided by zero")
+pub fn fraction(top: Int, bottom: Int) -> Ratio { quotient(Ratio.whole(top), Ratio.whole(bottom)) }
+
+fn quotient(top: Ratio, bottom: Ratio) -> Ratio {
+  top.divided_by(bottom) else panic("the test divided by zero")
 }
 
 pub fn number(text: Str) -> Ratio { entry(text).value }
 
 fn entry(text: Str) -> Typed {
   typed.parse(text) catch _ { panic("the test's number is misspelled") }
+}
+
+// Reads a number as the page shows it, which may be as in 0.1(6) or 1/29.
+pub fn read_shown(text: Str) -> Ratio {
+  if text.strip_prefix("−") is some(size) { return read_shown(size).negated() }
+  if text.cut('/') is (top, some(bottom)) { return quotient(number(top), number(bottom)) }
+  (start, some(rest)) = text.cut('(') else return number(text)
+
+  cycle = rest.strip_suffix(")") else panic("the bracket isn't closed")
+  places = start.cut('.').1 else panic("digits only repeat after a point")
+  number(start)
+    .plus(quotient(number(cycle), number("9".repeat(cycle.size) + "0".repeat(places.size))))
 }
 
 pub const tiny = Format { scale_bits: 4, precision_bits: 3 }
