@@ -17,6 +17,7 @@ test "each operation uses the numbers in the order that they were typed" {
   ] {
     tab.click(label)
     expect tab.texts(css("#answer dd")) == [answer, answer]
+    expect tab.name_of(css(".segmented [aria-pressed=true]")) == label
   }
 }
 

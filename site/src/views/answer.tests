@@ -40,3 +40,40 @@ test "zero divided by zero has no answer at all" {
   expect tab.texts(css("#answer dd")) == ["There is none", "NaN"]
   expect tab.texts(css("#events strong")) == ["Division by zero", "Not a number"]
 }
+
+test "each answer is beside its own name, and a zero keeps its sign" {
+  tab = open_tab("/?a=-0.005&op=multiply&b=0.005")
+  expect tab.texts(css("#answer dl > *"))
+    == ["The true answer", "−0.000025", "The computer's", "−0"]
+}
+
+test "an answer that's right by luck says so" {
+  tab = open_tab("/?a=0.1&op=subtract&b=0.1")
+  expect tab.has_text(css("#verdict"), "Exactly right, although an input had to be rounded.")
+}
+
+test "each event says which number it happened to" {
+  tab = open_tab("/")
+  for (query, start) in [
+    ("a=300&b=1", "Overflow. The first number is too far"),
+    ("a=1&b=-300", "Overflow. The second number is too far"),
+    ("a=200&op=subtract&b=-200", "Overflow. The difference is too far"),
+    ("a=1e-9&b=1", "Underflow to zero. The first number is too near"),
+    ("a=1&b=-1e-9", "Underflow to zero. The second number is too near"),
+    ("a=0.001&op=divide&b=200", "Underflow to zero. The quotient is too near"),
+    (
+      "a=-1&op=divide&b=0",
+      "Division by zero. The second number is zero, so the computer answers −∞.",
+    ),
+  ] {
+    tab.visit("/?{query}")
+    named = tab.texts(css("#events p"))
+    expect named.size == 1 and named[0].starts_with(start)
+  }
+}
+
+test "a NaN is explained by the stored numbers that gave it" {
+  tab = open_tab("/?a=-300&op=multiply&b=0")
+  expect tab.texts(css("#events p"))[1]
+    == "Not a number. −∞ × 0 could be anything, so the computer stores a marker, NaN."
+}

@@ -34,3 +34,16 @@ test "an error that isn't a number says so" {
   expect tab.texts(css("#ledger dd"))
     == ["1001", "Infinite", "∞ + 1 There is none", "Can't be measured", "∞", "Infinite"]
 }
+
+// 17 is stored as 16 and 0.3 as 5/16. Their difference is nearer to 16 than to 15.
+test "each figure is beside its own name" {
+  tab = open_tab("/?a=17&op=subtract&b=0.3&precision=3")
+  expect tab.texts(css("#ledger > div")) == [
+    "True answer of the numbers as you typed them 16.7",
+    "Input error from rounding those two numbers −1.0125",
+    "Exact difference of the numbers as they're stored 16 − 0.3125 = 15.6875",
+    "Operation's error from rounding that difference +0.3125",
+    "Computer's answer as it's stored 16",
+    "Total error the two errors together −0.7",
+  ]
+}

@@ -40,3 +40,9 @@ test "each size starts from what was typed, and names its own events" {
     "Half 16 bits 0.000010013580322265625 +0.000000013580322265625 (about 1.36 × 10⁻⁸)",
   ]
 }
+
+test "a size names every kind of event that it has" {
+  tab = open_tab("/?a=1&op=divide&b=1e-50")
+  expect tab.texts(css("#sizes tbody tr"))[3]
+    == "Float 32 bits ∞ Underflow to zero Division by zero Infinite"
+}
