@@ -13,6 +13,7 @@ expect values(near("20", "100").ticks()) == "18 20 22"
 expect values(near("-1e9", "-1e9").ticks()) == "−240 −224 −208"
 expect values(near("224", "224").widened(2).ticks()) == "176 192 208 224 240"
 expect values(near("20", "20").widened(4).labeled_ticks(stored("20"))) == "13 20 30"
+expect values(everything(tiny).labeled_ticks(stored("300"))) == "−240 240"
 
 test "positions are to scale, even where the gaps double" {
   line = near("16.5", "16.4")
@@ -21,6 +22,7 @@ test "positions are to scale, even where the gaps double" {
   (from, to) = line.catchment(stored("16"))
   expect from.to_fixed(1) == "16.4" and to.to_fixed(1) == "41.6"
   expect line.spot(number("1e999")) == Spot { percent: 97.0, is_in_view: false }
+  expect line.spot(number("-1e999")) == Spot { percent: 3.0, is_in_view: false }
   expect line.spot(number("0")) == Spot { percent: 3.0, is_in_view: false }
 }
 

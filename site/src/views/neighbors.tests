@@ -20,6 +20,9 @@ test "the line shows the neighbors, with each error to scale" {
   expect tab.texts(css("#close-up td .bits"))[2] == "0 0101 00110100"
   expect tab.texts(css(".tick-label.chosen b")) == ["C"]
   expect tab.texts(css(".tick-label span")) == values
+  expect tab.has_text(css("#close-up"), "Only these 4 ticks can be stored here.")
+  expect tab.texts(css(".pin")) == ["true answer", "exact sum", "computer's answer"]
+  expect tab.count(css(".headless")) == 0
   expect [1, 2, 3, 4].map(n => drawn_between(tab, ":nth-child({n} of .tick)").0) == [8, 36, 64, 92]
   expect drawn_between(tab, ".tick-label.chosen b") == (63, 65)
   expect drawn_between(tab, ".input-error") == (42, 50)
@@ -42,6 +45,7 @@ test "an input error that doesn't fit gets a second line" {
   tab = open_tab("/?a=1.01&op=subtract&b=1")
   expect tab.texts(css(".pin.true")) == ["← true answer", "true answer"]
   expect tab.texts(css("#overview .arrow")) == ["input error", "operation's error: 0"]
+  expect tab.texts(css("#overview .headless")) == ["operation's error: 0"]
   expect tab.texts(css("#overview td .exact")) == ["0.0098876953125", "0.01171875"]
 }
 
@@ -57,7 +61,9 @@ test "zooming out shows more neighbors, and at last every number" {
   tab.click("Show all")
   expect tab.count(css(".tick")) == 239 and tab.is_disabled("Zoom out")
   expect tab.texts(css("#close-up td .exact")) == ["−240", "3", "240"]
+  expect tab.count(css(".axis.crowded")) == 0
   tab.click("Half")
+  expect tab.count(css(".axis.crowded")) == 1
   expect tab.has_text(css("#close-up"), "holds 63,487 storable numbers")
 }
 
@@ -85,4 +91,23 @@ test "an arrow says 0 just when its error is 0" {
     tab.visit("/?{query}")
     expect tab.texts(css("#close-up .arrow")) == [input, operation]
   }
+}
+
+// 1.1 is stored as 9/8, so the difference is 16/128. The true answer is 12.8/128.
+test "the line takes in a true answer that's a few ticks away" {
+  tab = open_tab("/?a=1.1&op=subtract&b=1&precision=3")
+  expect tab.texts(css("#close-up td .exact"))
+    == ["0.0859375", "0.09375", "0.1015625", "0.109375", "0.1171875", "0.125", "0.140625"]
+  expect tab.count(css("#overview")) == 0
+}
+
+test "an underflow to −0 lands on the tick that both zeros share" {
+  tab = open_tab("/?a=-0.015625&op=multiply&b=0.015625&precision=3")
+  expect tab.texts(css("#close-up tbody tr")) == [
+    "A −0.00390625 1 0000 010",
+    "B −0.001953125 1 0000 001",
+    "C 0 0 0000 000",
+    "D 0.001953125 0 0000 001",
+  ]
+  expect tab.texts(css(".tick-label.chosen b")) == ["C"] and tab.texts(css("td .chosen")) == ["0"]
 }

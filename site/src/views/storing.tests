@@ -14,12 +14,16 @@ test "a tenth is followed from its digits to its bits" {
     == ["0.6", "1.2", "0.2", "0.4", "0.4", "0.8", "0.8", "1.6"]
   expect tab.texts(css("#doublings b")).join("") == "10011001"
   expect tab.has_text(css("#ending"), "Doubling #5 is the same as #1,")
+  expect tab.texts(css(".twin small")) == ["#1", "#5"]
+  expect not tab.has_text(css("#steps"), "The minus sign gets a bit of its own")
   expect tab.texts(css("#decision > *")) == ["0.6", "That's more than half, so round up."]
   expect tab.texts(css(".candidate")) == [
     "Down binary 1.10011001 × 2⁻⁴ = 0.099853515625",
     "Up · chosen binary 1.10011010 × 2⁻⁴ = 0.10009765625",
   ]
   expect bits(tab) == "0001110011010"
+  expect tab.texts(css("#packed .one")).join("") == "111111"
+  expect tab.name_of(css("#packed .scale .cells")) == "Scale: 0011"
   expect tab.texts(css("#packed small")) == ["plus", "−4 + 7 = 3", "the digits after “1.”"]
   expect tab.texts(css("#worth dd")) == ["0.10009765625", "+0.00009765625"]
 }
@@ -111,4 +115,33 @@ test "a number that fits has no neighbors to choose between" {
   expect tab.texts(css("#ending"))
     == ["Something is still left over, but there's only room for 1 digit."]
   expect tab.count(css(".candidate")) == 2
+}
+
+test "the way to the scale is counted, whether it's one step or many" {
+  tab = open_tab("/")
+  for (typed, sentence, between) in [
+    ("0.75", "That takes 1 doubling.", "×2 →"),
+    ("3", "That takes 1 halving.", "÷2 →"),
+    ("1000", "That takes 9 halvings.", "÷2 → ÷2 → ÷2 → (4 more) ÷2 → ÷2 → ÷2 →"),
+  ] {
+    tab.visit("/?a={typed}&scale=5")
+    expect tab.has_text(css("#steps"), sentence)
+    expect tab.texts(css("#chain small")).join(" ") == between
+  }
+}
+
+test "a zero, an infinity and a NaN each have their own notes, and no leading 1" {
+  tab = open_tab("/?a=-0&op=multiply&b=1000")
+  expect tab.texts(css("#steps h3")) == ["Store the bits"] and tab.count(css("#steps p")) == 0
+  expect tab.texts(css("#worth dd")) == ["−0", "0"]
+
+  tab.click("second number")
+  expect tab.texts(css("#steps p"))
+    == ["The largest scale that these bits have is 2⁷. This number needs more, so it overflows."]
+  expect tab.texts(css("#packed small"))
+    == ["plus", "all ones is special", "all zeros means infinity"]
+
+  tab.click("product")
+  expect tab.texts(css("#packed small"))
+    == ["unused", "all ones is special", "anything but all zeros means NaN"]
 }
