@@ -149,6 +149,8 @@ fn double_repeatedly(start: Ratio, precision: PrecisionBits) -> (List<Step>, Rat
   var leftover = start, steps = List<Step>()
   for position in 1..=precision {
     invariant steps.size == position - 1
+
+    // The steps so far follow from each other, and their digits are the start of the expansion.
     invariant are_doublings(steps, leftover) and rest_after(0, steps, leftover) == start
     invariant expands_to(start, steps.size, read_binary(steps), leftover)
 

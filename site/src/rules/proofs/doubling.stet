@@ -42,7 +42,6 @@ proof fn lowest_terms_keep_the_shift(
     size.top() * up,
     size.bottom() * down,
   )
-  worth_the_same(scaled, shifted.top(), shifted.bottom(), size.top() * up, size.bottom() * down)
 }
 
 // A number's digits without their point. That counts it in gaps, each as wide as the one after it.
@@ -77,6 +76,8 @@ proof fn scaled_in_gaps(step: Rounding, scaled: Ratio) {
     == step.reach() * scaled.bottom()
 
   spec gap_twos = max(step.inner.scale, 1) - 1
+
+  // Both sides count the doublings from one unit up to 2 to the exponent.
   prove format.precision_bits + gap_twos == format.unit_halvings() + exponent
   prove step.reach() == step.exact.abs().top() * big.power(2, format.unit_halvings())
   big.exponents_add(2, format.precision_bits, gap_twos)

@@ -44,8 +44,6 @@ proof fn next_is_adjacent(inner: Float) {
   } by {
     nothing_between_neighbors(inner, other)
   }
-
-  sizes_grow(inner, inner.next())
 }
 
 spec fn has_bit_length(units: Int, length: Int) -> Bool {
