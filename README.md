@@ -43,35 +43,68 @@ Where the brief is silent, these were the choices.
 ## What's proved
 
 These hold for every number and every choice of bits, in any call that doesn't panic. The claims are
-in site/src/rules.
+in site/src/rules, and they stop at the values that the views are given.
 
-- Unless a number overflows, no storable number is nearer to it than the one chosen, and if another
-  is as near, the chosen one is even. Overflow and underflow happen at exactly the limits above, and
-  rounding never changes a sign. (rounding.stet)
-- An operation on two finite stored numbers, other than a division by zero, gives their exact result
-  rounded in that way. A division by zero never gives a finite number. (operation.stet)
-- The list of things to name has an overflow, an underflow or a division by zero just when one
-  happened, and an answer is never infinite or NaN without one. (calculation.stet)
-- When there's a true answer and the computer's is a finite rounded result, the two errors and the
-  total are the differences that rule 4 gives, and they add up. (errors.stet)
-- The sign and the groups of digits that are written for a number are worth exactly that number.
-  Joining them with a point, a line or a slash is only tested. (notation.stet)
+- **Reading.** Once the spaces around it are dropped and "−" is read as "-", every decimal within the
+  limits above is read at exactly its value, and anything else is refused. Which advice a refusal
+  gives is only tested. (typed.stet)
+- **Rounding.** Unless a number overflows, no storable number is nearer to it than the one chosen,
+  and if another is as near, the chosen one is even. Overflow and underflow happen at exactly the
+  limits above. Rounding never changes a sign, even that of an overflow or of a typed zero.
+  (rounding.stet, calculation.stet)
+- **The decision.** The two neighbors have nothing storable between them, and the number lies from
+  one up to the other, unless it's beyond the largest scale. Its place before, at or past halfway is
+  the true one, and picks the neighbor that's stored. (rounding.stet)
+- **The doubling.** Every number has a working, except zero and one that's beyond the largest scale.
+  Each doubling or halving follows from the one before, and any that are left out are counted. The
+  digits and the scale are those of the neighbor nearer to zero, and what's left over is exactly the
+  number's share of the way to the other. Two steps that are said to be the same are. That a repeat
+  is noticed is only tested. (doubling.stet)
+- **The bits.** A stored number's size is its binary digits times 2 to its exponent. Writing those
+  digits out is only tested. (float.stet)
+- **The operation.** On two finite stored numbers, other than in a division by zero, it gives their
+  exact result, rounded as above. A division by zero gives NaN if what's divided is zero or NaN, and
+  otherwise an infinity. Unless the result is NaN, a product or a quotient has the usual sign, and an
+  infinity that's added or subtracted points the right way. (operation.stet)
+- **What's named.** The list of things to name has an overflow, an underflow or a division by zero
+  just when one happened, and an answer is never infinite or NaN without one. Looking up the first
+  number, the second or the result for that list is only tested. (calculation.stet)
+- **The errors.** When there's a true answer and the computer's is a finite rounded result, the two
+  errors and the total are the differences that rule 4 gives, and they add up. If there's no true
+  answer, or the computer's is infinite or NaN, the total has no figure. (errors.stet)
+- **The verdict.** An answer is judged exactly right just when it is. A wrong, finite one is judged
+  the nearest just when the true answer would be stored as the same value. Marking the wrong digits
+  loses none of them, but where the mark starts is only tested. (verdict.stet)
+- **The ticks.** A stretch that holds up to 255 storable numbers has one tick for each, in order, and
+  no others. A longer one has just its first and last. The close-up is never that long until it's
+  zoomed out, and at any zoom it holds the exact result's finite neighbors, or the result itself if
+  that's storable. (number_line.stet)
+- **The other sizes.** Each starts again from the numbers as they were typed, with their signs and
+  the same operation, and follows the same rules. (calculation.stet)
+- **The written digits.** The sign and the groups of digits that are written for a number are worth
+  exactly that number. Joining them with a point, a line or a slash is only tested. (notation.stet)
+
+One thing is checked as the page runs. The library's greatest common divisor isn't proved, so a
+fraction is only reduced by it after a check that it divides both parts. (ratio.stet)
 
 ## What's only tested
 
-- That the bits mean what IEEE 754 says. Halves and doubles are compared with the machine's own
-  arithmetic, including infinities, NaN and the sign of zero.
-- Reading what's typed, and the sizes that say "about".
-- The doubling. It's worked out separately from the rounding, and generated tests check that the two
-  reach the same digits and the same decision.
-- The marked digits, the sentence under the answer, and the positions on the number line.
-- Everything that's drawn, and that the page doesn't panic. Page tests read the figures back, and
-  measure the arrows in Chromium.
+Besides what's named above:
+
+- That the layout and its special cases are IEEE 754's, such as when infinities give NaN, and the
+  sign of a sum that's exactly zero. Halves and doubles are compared with the machine's own
+  arithmetic.
+- When digits are written as ending, as repeating or as a fraction, and the sizes that say "about".
+- The positions on the number line, and which ticks get a letter.
+- Everything that's drawn, and that the page doesn't panic. Page tests read back the figures and the
+  words beside them, and check on generated calculations that the figures shown add up. In Chromium
+  they measure the arrows and the line over repeating digits. No test looks at colors.
 
 ## The code
 
-site/src/rules has the arithmetic, with no vars or views. site/src/views has a file for each part of
-the page, and site/src/app.stet puts them together.
+site/src/rules has the arithmetic, with no vars or views, and its longer lemmas are in
+site/src/rules/proofs. site/src/views has a file for each part of the page, and site/src/app.stet puts
+them together. `stet prove` keeps the proofs that took a long search in proofs/found.
 
 The page uses Stet's look, widgets/tabs, extra/data_table and the buttons of extra/zoomable. It
 leaves out `Zoomable` itself, which magnifies a fixed picture, since the number line spans hundreds of
