@@ -111,3 +111,19 @@ test "an underflow to −0 lands on the tick that both zeros share" {
   ]
   expect tab.texts(css(".tick-label.chosen b")) == ["C"] and tab.texts(css("td .chosen")) == ["0"]
 }
+
+// The 8% to the left of 0.8125 would hold 87 storable numbers, with zero among them.
+test "the axis stops where its ticks do" {
+  tab = open_tab("/?a=1&b=2&precision=3")
+  for _ in 0..3 { tab.click("Zoom out") }
+  expect tab.texts(css("#close-up td .exact")) == ["0.8125", "3", "11"]
+  expect drawn_between(tab, ".axis") == (8, 92)
+}
+
+// 8.00047 is stored as 8, so the difference is 0. The true answer is 7.7 steps above that.
+test "a true answer that's just past the last tick gets a line with its own neighbors" {
+  tab = open_tab("/?a=8.00047&op=subtract&b=8")
+  for _ in 0..2 { tab.click("Zoom out") }
+  expect tab.texts(css("#close-up td .exact")).last() == "0.00042724609375"
+  expect tab.texts(css(".pin.true")) == ["true answer →", "true answer"]
+}
