@@ -1,4 +1,5 @@
 // Lays out a stretch of the number line. Each position is a percentage of the line's width.
+import big
 import ./float { Float, Format }
 import ./ratio { Ratio }
 import ./rounding { Rounding }
@@ -37,6 +38,13 @@ pub spec fn Line.holds(self, float: Float) -> Bool {
   float.format == @format
     and float.is_finite()
     and left.signed_size() <= float.signed_size() <= right.signed_size()
+}
+
+// Whether this number lies in the stretch, whether or not it can be stored.
+pub spec fn Line.spans(self, number: Ratio) -> Bool {
+  (left, right) = (at_rank(@format, @low), at_rank(@format, @high))
+  units = number.top() * big.power(2, @format.unit_halvings())
+  left.signed_size() * number.bottom() <= units <= right.signed_size() * number.bottom()
 }
 
 // Whether the stretch takes in the storable numbers on both sides of one that was rounded.
@@ -188,6 +196,9 @@ pub fn is_same(a: Float, b: Float) -> Bool {
 
 // The position is worked out exactly, since a double can't tell these numbers apart.
 pub fn Line.spot(self, number: Ratio) -> Spot {
+  // Only the stretch has ticks, so a number that's drawn anywhere else would have no neighbors.
+  claim result.is_in_view == @spans(number)
+
   (left, right) = (at_rank(@format, @low).value(), at_rank(@format, @high).value())
   share = number.minus(left).divided_by(right.minus(left)) else panic("a line has some width")
   percent = margin + share.to_float() * (100.0 - 2.0 * margin)
@@ -197,6 +208,9 @@ pub fn Line.spot(self, number: Ratio) -> Spot {
 
 // An infinity is drawn at the very end, past every other number.
 pub fn Line.stored_spot(self, float: Float) -> Spot {
+  // Every storable number that's in view is one that the ticks account for.
+  claim if float.format == @format { result.is_in_view == @holds(float) }
+
   if float.is_finite() { return @spot(float.value()) }
   Spot { percent: if float.is_negative { 0.0 } else { 100.0 }, is_in_view: false }
 }
