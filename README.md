@@ -78,7 +78,7 @@ in site/src/rules, and they stop at the values that the views are given.
 - **The ticks.** A stretch that holds up to 255 storable numbers has one tick for each, in order, and
   no others. A longer one has just its first and last. The close-up is never that long until it's
   zoomed out, and at any zoom it holds the exact result's finite neighbors, or the result itself if
-  that's storable. (number_line.stet)
+  that's storable. A number is in view just when it lies in the stretch. (number_line.stet)
 - **The other sizes.** Each starts again from the numbers as they were typed, with their signs and
   the same operation, and follows the same rules. (calculation.stet)
 - **The written digits.** The sign and the groups of digits that are written for a number are worth

@@ -6,9 +6,9 @@ import ./rounding { Rounding }
 
 part proofs/number_line
 
-// The first and last ticks are this far from the ends, and a number that's out of view is drawn
-// between them and the ends.
-const margin = 8.0
+// The stretch starts and ends this far from the plot's edges, and a number that's out of view is
+// drawn in between.
+pub const margin = 8.0
 const out_of_view_margin = 3.0
 
 const room_for_label = 7.0
@@ -200,10 +200,16 @@ pub fn Line.spot(self, number: Ratio) -> Spot {
   claim result.is_in_view == @spans(number)
 
   (left, right) = (at_rank(@format, @low).value(), at_rank(@format, @high).value())
+  if number.is_below(left) {
+    return Spot { percent: out_of_view_margin, is_in_view: false }
+  }
+
+  if right.is_below(number) {
+    return Spot { percent: 100.0 - out_of_view_margin, is_in_view: false }
+  }
+
   share = number.minus(left).divided_by(right.minus(left)) else panic("a line has some width")
-  percent = margin + share.to_float() * (100.0 - 2.0 * margin)
-  shown = percent.clamp(out_of_view_margin, 100.0 - out_of_view_margin)
-  Spot { percent: shown, is_in_view: shown == percent }
+  Spot { percent: margin + share.to_float() * (100.0 - 2.0 * margin), is_in_view: true }
 }
 
 // An infinity is drawn at the very end, past every other number.

@@ -2,14 +2,14 @@
 .plot > *, .pin span, .arrow span, .arrow::after, .pin::after { position: absolute; }
 
 .catchment { top: calc(var(--axis) - 0.7rem); height: 1.4rem; background: color-mix(in srgb, var(--ring) 22%, transparent); }
-.axis { top: calc(var(--axis) - 1px); width: 100%; border-top: 2px solid var(--muted-foreground); }
+.axis { top: calc(var(--axis) - 1px); border-top: 2px solid var(--muted-foreground); }
 .tick { top: calc(var(--axis) - 0.7rem); width: 2px; height: 1.4rem; translate: -50%; background: var(--foreground); }
 
 /* Ticks that are too close to tell apart are drawn as a band. */
 .axis.crowded::after {
   content: "";
   position: absolute;
-  inset: -0.5rem 8% -0.4rem;
+  inset: -0.5rem 0 -0.4rem;
   background: color-mix(in srgb, var(--foreground) 22%, transparent);
 }
 

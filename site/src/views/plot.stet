@@ -52,7 +52,8 @@ view Axis(line: Line, answer: Float) {
   has_values = labeled.all(tick => numbers.stored_text(tick).char_count() <= longest_tick_value)
     and are_well_apart(places)
 
-  <div class="axis" class.crowded={line.is_crowded()}></div>
+  // Any more of the axis would have storable numbers on it that get no tick.
+  <div class="axis" class.crowded={line.is_crowded()} style.inset-inline="{number_line.margin}%"></div>
   for i, tick in line.ticks() key i {
     <div class="tick" style.left="{line.stored_spot(tick).percent.round_to(2)}%"></div>
   }
