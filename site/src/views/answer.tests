@@ -77,3 +77,10 @@ test "a NaN is explained by the stored numbers that gave it" {
   expect tab.texts(css("#events p"))[1]
     == "Not a number. −∞ × 0 could be anything, so the computer stores a marker, NaN."
 }
+
+// A float stores both of these as 16777216.
+test "an answer of 0 is marked when that digit is wrong" {
+  tab = open_tab("/?a=16777217&op=subtract&b=16777216&scale=8&precision=23")
+  expect tab.texts(css("#answer dd")) == ["1", "0"]
+  expect tab.texts(css("#answer mark")) == ["0"]
+}
