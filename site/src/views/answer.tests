@@ -1,4 +1,7 @@
 import test_tabs { css, open_tab }
+import ../rules/helpers { number }
+import ../rules/operation { Operation }
+import ../rules/ratio { Ratio }
 
 with test_tabs
 
@@ -83,4 +86,42 @@ test "an answer of 0 is marked when that digit is wrong" {
   tab = open_tab("/?a=16777217&op=subtract&b=16777216&scale=8&precision=23")
   expect tab.texts(css("#answer dd")) == ["1", "0"]
   expect tab.texts(css("#answer mark")) == ["0"]
+}
+
+type Whole = Int where -99 <= it <= 99
+type Gap = Int where -3 <= it <= 3
+type FewBits = Int where 1 <= it <= 4
+
+// The digits of a number's size, down to this many places after the point.
+fn digits_of(number: Ratio, places: Size) -> Text {
+  shifted = number.abs().scaled(10, places)
+  division = shifted.numerator.magnitude.div_rem(shifted.denominator) else never
+  division.quotient.decimal().pad_start(places + 1, fill: '0')
+}
+
+// The two numbers are near each other, so that a difference often loses all of its digits.
+test "every digit before the mark is the true answer's, and the first one in it isn't" (
+  a: Whole,
+  gap: Gap,
+  precision: FewBits,
+) {
+  set_time_limit(5m)
+  tab = open_tab("/?a={a}.1&b={a + gap}&scale=5&precision={precision}")
+  for op in Operation.all {
+    tab.click(op.label)
+    wanted = op.exactly(number("{a}.1"), number("{a + gap}")) else continue
+    shown = tab.texts(css("#stored-answer .exact"))[0].replace("−", "")
+    marked = tab.texts(css("#answer mark")).join("").replace("−", "").replace(".", "")
+    digits = shown.replace(".", "")
+    truth = digits_of(wanted, shown.cut('.').1?.size else 0)
+
+    // If one number has more digits before the point, not even the first digits line up.
+    agreed = digits.size - marked.size
+    if truth.size != digits.size {
+      expect agreed == 0
+    } else {
+      expect digits[..agreed] == truth[..agreed]
+      expect marked.is_empty() or digits[agreed] != truth[agreed]
+    }
+  }
 }
