@@ -55,7 +55,10 @@ pub fn cut_at_first_wrong_digit(stored: Ratio, wanted: Ratio) -> (Text, Text) {
   claim if notation.text(stored) returns whole { result.0 + result.1 == whole }
 
   written = notation.text(stored)
-  truth = to_places(wanted, written.cut('.').1?.size else 0)
+
+  // A zero is written here without a sign, so only its digit can be wrong.
+  comparable = if stored.is_zero() { wanted.abs() } else { wanted }
+  truth = to_places(comparable, written.cut('.').1?.size else 0)
   if truth.size != written.size { return ("", written) }
 
   var agreed = 0

@@ -22,3 +22,5 @@ expect cut("0.75", number("0.75")) == "0.75|"
 expect cut("16", number("17")) == "1|6"
 expect cut("10", number("100")) == "|10"
 expect cut("-1", number("1000")) == "|−1"
+expect cut("0", number(each("0", "0.9", "-0.9"))) == "0|"
+expect cut("0", number(each("1", "-1", "20"))) == "|0"

@@ -33,9 +33,13 @@ pub view Answer(done: Calculation) {
 view MarkedAnswer(done: Calculation) {
   answer = done.answer()
 
-  if done.true_answer is some(wanted) and answer.is_finite() and not answer.is_zero() {
+  if done.true_answer is some(wanted) and answer.is_finite() {
     (right, wrong) = verdict.cut_at_first_wrong_digit(answer.value(), wanted)
-    <span class="exact">{right}<mark title="The digits go wrong from here">{wrong}</mark></span>
+    <span class="exact">
+      if answer.is_zero() and answer.is_negative { "−" }
+      {right}
+      <mark title="The digits go wrong from here">{wrong}</mark>
+    </span>
     <numbers.Hint number={answer.value()} digits={notation.write(answer.value()).digits}/>
   } else {
     <Stored float={answer} has_hint={true}/>

@@ -86,6 +86,9 @@ test "an answer of 0 is marked when that digit is wrong" {
   tab = open_tab("/?a=16777217&op=subtract&b=16777216&scale=8&precision=23")
   expect tab.texts(css("#answer dd")) == ["1", "0"]
   expect tab.texts(css("#answer mark")) == ["0"]
+
+  tab.visit("/?a=-10.1&op=subtract&b=-12&scale=5&precision=1")
+  expect tab.texts(css("#answer dd")) == ["1.9", "0"] and tab.texts(css("#answer mark")) == ["0"]
 }
 
 type Whole = Int where -99 <= it <= 99
