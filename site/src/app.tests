@@ -144,6 +144,21 @@ test "the figures that are shown add up, and agree from one part to the next" (
   }
 }
 
+// Only a mouse can bring up a tooltip, so a new one needs a row here and a sentence on the page.
+const tooltips: List<(Text, Text)> = [
+  ("mark", "The computer's answer is highlighted from its first wrong digit."),
+  (".cycle", "Digits with a line over them repeat forever"),
+]
+
+test "whatever a tooltip says is also written on the page" {
+  tab = open_tab("/?{each("a=1&op=divide&b=3", "a=1.01&op=subtract&b=1", "a=300&op=divide&b=0")}")
+  for stage in 1..=3 {
+    tab.click(css("[role=tab]:nth-child({stage})"))
+    expect tab.count(css("[title]")) == tooltips.sum(((part, _)) => tab.count(css("{part}[title]")))
+    expect tooltips.all(((_, sentence)) => tab.has_text(css("main"), sentence))
+  }
+}
+
 test "clicking and typing at random never breaks the page" {
   set_time_limit(120s)
   open_tab("/").run_random_steps(120)
