@@ -71,6 +71,7 @@ view Breakdown(done: Calculation) {
 view FinePrint() {
   <footer class="muted">
     "Every number here is exact unless it says “about”. "
+    "The computer's answer is highlighted from its first wrong digit. "
     "Digits with a line over them repeat forever, "
     "and a number whose digits take too long to repeat is written as a fraction. "
     "The bits follow IEEE 754, the standard behind the floats of Python, Java and JavaScript."
