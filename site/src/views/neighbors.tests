@@ -106,10 +106,10 @@ test "an underflow to −0 lands on the tick that both zeros share" {
   expect tab.texts(css("#close-up tbody tr")) == [
     "A −0.00390625 1 0000 010",
     "B −0.001953125 1 0000 001",
-    "C 0 0 0000 000",
+    "C −0 1 0000 000",
     "D 0.001953125 0 0000 001",
   ]
-  expect tab.texts(css(".tick-label.chosen b")) == ["C"] and tab.texts(css("td .chosen")) == ["0"]
+  expect tab.texts(css(".tick-label.chosen b")) == ["C"] and tab.texts(css("td .chosen")) == ["−0"]
 }
 
 // The 8% to the left of 0.8125 would hold 87 storable numbers, with zero among them.
