@@ -176,6 +176,12 @@ pub fn Line.ticks(self) -> List<Float> {
 
 // With many ticks, there's only room to label the ends and the answer.
 pub fn Line.labeled_ticks(self, answer: Float) -> List<Float> {
+  // The page gives each of these a value and bits, which at the answer's place have to be its own.
+  claim if @holds(answer) {
+    result.has(answer)
+      and every tick in result { tick.signed_size() != answer.signed_size() or tick == answer }
+  }
+
   if @count() <= most_ticks_in_close_up { return @ticks() }
 
   answer_at = @stored_spot(answer).percent

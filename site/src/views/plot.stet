@@ -53,7 +53,11 @@ view Axis(line: Line, answer: Float) {
     and are_well_apart(places)
 
   // Any more of the axis would have storable numbers on it that get no tick.
-  <div class="axis" class.crowded={line.is_crowded()} style.inset-inline="{number_line.margin}%"></div>
+  <div
+    class="axis"
+    class.crowded={line.is_crowded()}
+    style.inset-inline="{number_line.margin}%"
+  ></div>
   for i, tick in line.ticks() key i {
     <div class="tick" style.left="{line.stored_spot(tick).percent.round_to(2)}%"></div>
   }
