@@ -78,7 +78,8 @@ in site/src/rules, and they stop at the values that the views are given.
 - **The ticks.** A stretch that holds up to 255 storable numbers has one tick for each, in order, and
   no others. A longer one has just its first and last. The close-up is never that long until it's
   zoomed out, and at any zoom it holds the exact result's finite neighbors, or the result itself if
-  that's storable. A number is in view just when it lies in the stretch. (number_line.stet)
+  that's storable. A number is in view just when it lies in the stretch. A finite answer in the
+  stretch is among the lettered ticks, with its own bits. (number_line.stet)
 - **The other sizes.** Each starts again from the numbers as they were typed, with their signs and
   the same operation, and follows the same rules. (calculation.stet)
 - **The written digits.** The sign and the groups of digits that are written for a number are worth
@@ -95,7 +96,7 @@ Besides what's named above:
   sign of a sum that's exactly zero. Halves and doubles are compared with the machine's own
   arithmetic.
 - When digits are written as ending, as repeating or as a fraction, and the sizes that say "about".
-- The positions on the number line, and which ticks get a letter.
+- The positions on the number line, and which other ticks get a letter.
 - Everything that's drawn, and that the page doesn't panic. Page tests read back the figures and the
   words beside them, and check on generated calculations that the figures shown add up. In Chromium
   they measure the arrows and the line over repeating digits. No test looks at colors.

@@ -182,12 +182,18 @@ pub fn Line.labeled_ticks(self, answer: Float) -> List<Float> {
       and every tick in result { tick.signed_size() != answer.signed_size() or tick == answer }
   }
 
-  if @count() <= most_ticks_in_close_up { return @ticks() }
-
   answer_at = @stored_spot(answer).percent
-  var labeled = [@first(), @last()].filter(
-    end => (@stored_spot(end).percent - answer_at).abs() > room_for_label
-  )
+  candidates = if @count() <= most_ticks_in_close_up {
+    @ticks()
+  } else {
+    [@first(), @last()].filter(
+      end => (@stored_spot(end).percent - answer_at).abs() > room_for_label
+    )
+  }
+
+  var labeled = candidates.filter(tick => not is_same(tick, answer))
+  prove every tick in candidates { tick.format == @format }
+  prove every tick in labeled { tick.format == @format and not is_same(tick, answer) }
   if answer.is_finite() { labeled.push(answer) }
   labeled.sorted_by(rank)
 }
