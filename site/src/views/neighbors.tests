@@ -127,3 +127,12 @@ test "a true answer that's just past the last tick gets a line with its own neig
   expect tab.texts(css("#close-up td .exact")).last() == "0.00042724609375"
   expect tab.texts(css(".pin.true")) == ["true answer →", "true answer"]
 }
+
+// Four bits have 11 numbers, from −3 to 3.
+test "with very few bits, zooming out stops once every number shows" {
+  tab = open_tab("/?a=1&b=1&scale=2&precision=1")
+  for _ in 0..3 { tab.click("Zoom out") }
+  expect tab.count(css(".tick")) == 11 and tab.is_disabled("Zoom out")
+  tab.click("Zoom in")
+  expect tab.count(css(".tick")) == 9
+}
