@@ -136,3 +136,31 @@ test "with very few bits, zooming out stops once every number shows" {
   tab.click("Zoom in")
   expect tab.count(css(".tick")) == 9
 }
+
+// A line can also grow by just the room for an overflow, which moves its ticks and adds none.
+fn stretch(tab: BrowserTab) -> (Int, List<Text?>) {
+  count = tab.count(css("#close-up .tick"))
+  (count, [1, count].map(n => tab.attribute(css("#close-up :nth-child({n} of .tick)"), "style")))
+}
+
+test "a zoom button that's on always changes the line, and the two retrace each other" {
+  (scale, precision) = each((2, 1), (2, 2), (3, 1), (2, 3), (3, 2), (3, 3), (4, 2), (4, 3), (5, 10))
+  tab = open_tab("/?a={each("0", "-1.5", "3")}&b=0&scale={scale}&precision={precision}")
+  var seen: List<(Int, List<Text?>)> = [stretch(tab)]
+  while tab.is_enabled("Zoom out") {
+    tab.click("Zoom out")
+    expect not seen.has(stretch(tab))
+    seen.push(stretch(tab))
+  }
+
+  for earlier in reverse seen[..seen.size - 1] {
+    tab.click("Zoom in")
+    expect stretch(tab) == earlier
+  }
+
+  expect tab.is_disabled("Zoom in")
+  tab.click("Show all")
+  expect stretch(tab) == seen.last()
+  tab.click("Zoom in")
+  expect stretch(tab) == seen[seen.size - 2]
+}
