@@ -2,7 +2,7 @@
 import fields
 import extra/data_table
 import extra/zoomable/buttons
-import ../rules/float { Float }
+import ../rules/float { Float, Format }
 import ../rules/number_line { Line }
 import ../rules/ratio { Ratio }
 import ../rules/rounding { Rounding }
@@ -15,12 +15,11 @@ const extra_ticks = [0, 2, 6, 14, 30, 62]
 pub view Neighbors(wanted: Ratio, step: Rounding, result_name: Str) {
   var steps_out = 0
   live format = step.stored.format
-  live line = if extra_ticks.get(@steps_out) is some(extra) {
-    number_line.close_up(step.exact, wanted, @format).widened(extra)
-  } else {
-    number_line.everything(@format)
-  }
+  live lines = zoom_levels(number_line.close_up(step.exact, wanted, @format), @format)
 
+  // Choosing fewer bits can leave fewer levels than the steps that were taken.
+  live level = min(@steps_out, @lines.size - 1)
+  live line = @lines[@level]
   live overview = number_line.around([wanted, step.exact], @format)
 
   // The buttons send 2 to zoom in, a half to zoom out, and 0 to show everything.
@@ -28,9 +27,9 @@ pub view Neighbors(wanted: Ratio, step: Rounding, result_name: Str) {
     asked = if factor == 0.0 {
       extra_ticks.size
     } else if factor < 1.0 {
-      @steps_out + 1
+      @level + 1
     } else {
-      @steps_out - 1
+      @level - 1
     }
 
     @steps_out = asked.clamp(0, extra_ticks.size)
@@ -45,8 +44,8 @@ pub view Neighbors(wanted: Ratio, step: Rounding, result_name: Str) {
     result_name={result_name}
   >
     <buttons.Buttons
-      can_zoom_in={@steps_out > 0}
-      can_zoom_out={@steps_out < extra_ticks.size}
+      can_zoom_in={@level > 0}
+      can_zoom_out={@level < @lines.size - 1}
       on.zoom={zoom(value)}
     />
   </Figure>
@@ -61,6 +60,12 @@ pub view Neighbors(wanted: Ratio, step: Rounding, result_name: Str) {
       result_name={result_name}
     />
   }
+}
+
+// With only a few bits, the line takes in every number before the steps run out.
+fn zoom_levels(close_up: Line, format: Format) -> List<Line> {
+  whole = number_line.everything(format)
+  extra_ticks.map(extra => close_up.widened(extra)).filter(line => line != whole) + [whole]
 }
 
 view Figure(

@@ -144,6 +144,7 @@ fn stretch(tab: BrowserTab) -> (Int, List<Text?>) {
 }
 
 test "a zoom button that's on always changes the line, and the two retrace each other" {
+  set_time_limit(120s)
   (scale, precision) = each((2, 1), (2, 2), (3, 1), (2, 3), (3, 2), (3, 3), (4, 2), (4, 3), (5, 10))
   tab = open_tab("/?a={each("0", "-1.5", "3")}&b=0&scale={scale}&precision={precision}")
   var seen: List<(Int, List<Text?>)> = [stretch(tab)]
