@@ -165,3 +165,11 @@ test "a zoom button that's on always changes the line, and the two retrace each 
   tab.click("Zoom in")
   expect stretch(tab) == seen[seen.size - 2]
 }
+
+// The gap above −1 is half of the one below, which puts the answer well to the right.
+test "the 0 after an arrow's name is on a small phone's screen" {
+  tab = open_tab("/?a=-1&b=0")
+  tab.resize(320, 640)
+  label = tab.bounding_box(css("#close-up .operation-error span", text: "operation's error: 0"))
+  expect label.x + label.width <= 320.0
+}
