@@ -173,3 +173,22 @@ test "the 0 after an arrow's name is on a small phone's screen" {
   label = tab.bounding_box(css("#close-up .operation-error span", text: "operation's error: 0"))
   expect label.x + label.width <= 320.0
 }
+
+// With one bit of precision the gaps are at their most uneven, so these reach all along the line.
+test "every label on the line is on a small phone's screen" {
+  set_time_limit(120s)
+  tab = open_tab("/")
+  tab.resize(320, 640)
+  tab.set_reduced_motion(true)
+  sign = each("", "-")
+  for size in ["0", "1", "1.2", "1.4", "1.5", "1.8", "128", "190"] {
+    for rest in ["b=0", "b={sign}0.25", "op=subtract&b={sign}1", "op=multiply&b=1.5"] {
+      tab.visit("/?a={sign}{size}&{rest}&precision=1")
+      for _ in 0..2 {
+        labels = tab.bounding_boxes(css(".pin span, .arrow span, .tick-label"))
+        expect labels.all(label => 0.0 <= label.x and label.x + label.width <= 320.0)
+        tab.click("Zoom out")
+      }
+    }
+  }
+}
