@@ -95,6 +95,9 @@ view Pin(spot: Spot, name: Str, ...div) {
 view Arrow(from: Spot, to: Spot, name: Str, is_zero: Bool, ...div) {
   (left, right) = (min(from.percent, to.percent), max(from.percent, to.percent))
 
+  // The percentage of a phone's line that the label needs. The one for a zero is the longest.
+  room = if is_zero { 49.0 } else { 35.0 }
+
   <div
     class="arrow"
     class.leftward={to.percent < from.percent}
@@ -103,7 +106,7 @@ view Arrow(from: Spot, to: Spot, name: Str, is_zero: Bool, ...div) {
     style.width="{(right - left).round_to(2)}%"
     ...
   >
-    <span class={if right < 65.0 { "after" } else if left > 35.0 { "before" } else { "over" }}>
+    <span class={if right < 100.0 - room { "after" } else if left > room { "before" } else { "over" }}>
       if is_zero { "{name}: 0" } else { {name} }
     </span>
   </div>
