@@ -18,7 +18,7 @@ It's written in Stet, whose pages are experimental, and it has only been tried i
 no server. These commands need Node 22.15 or later, and some tests need Chromium.
 
     stet run --watch    # serves it at http://127.0.0.1:8080
-    stet test           # runs the tests
+    stet test --scripts # runs the tests
     stet prove          # proves the claims
     stet release        # writes site/dist, which has to be served at the top of its site
 
@@ -99,7 +99,8 @@ Besides what's named above:
 - The positions on the number line, and which other ticks get a letter.
 - Everything that's drawn, and that the page doesn't panic. Page tests read back the figures and the
   words beside them, and check on generated calculations that the figures shown add up. In Chromium
-  they measure the arrows and the line over repeating digits. No test looks at colors.
+  they measure the arrows and the line over repeating digits. test/colors.mjs checks that that line,
+  the mark and the parts of the number line stand out, in light, dark and high-contrast colors.
 
 ## The code
 

@@ -1,6 +1,9 @@
 .plot { --axis: 9.25rem; position: relative; height: 12.9rem; container-type: inline-size; }
 .plot > *, .pin span, .arrow span, .arrow::after, .pin::after { position: absolute; }
 
+/* The ticks and arrows are backgrounds, which a high-contrast mode or a printer would leave out. */
+.plot { forced-color-adjust: none; print-color-adjust: exact; background: var(--card); color: var(--foreground); }
+
 .catchment { top: calc(var(--axis) - 0.7rem); height: 1.4rem; background: color-mix(in srgb, var(--ring) 22%, transparent); }
 .axis { top: calc(var(--axis) - 1px); border-top: 2px solid var(--muted-foreground); }
 .tick { top: calc(var(--axis) - 0.7rem); width: 2px; height: 1.4rem; translate: -50%; background: var(--foreground); }
