@@ -65,13 +65,15 @@ in site/src/rules, and they stop at the values that the views are given.
 - **The operation.** On two finite stored numbers, other than in a division by zero, it gives their
   exact result, rounded as above. A division by zero gives NaN if what's divided is zero or NaN, and
   otherwise an infinity. Unless the result is NaN, a product or a quotient has the usual sign, and an
-  infinity that's added or subtracted points the right way. (operation.stet)
+  infinity that's added or subtracted points the right way. An infinite input never gives a finite
+  answer, except that a finite number divided by one is zero. (operation.stet)
 - **What's named.** The list of things to name has an overflow, an underflow or a division by zero
-  just when one happened, and an answer is never infinite or NaN without one. Looking up the first
-  number, the second or the result for that list is only tested. (calculation.stet)
+  just when one happened, and for the number that it happened to. An answer is never infinite or NaN
+  without one. (calculation.stet)
 - **The errors.** When there's a true answer and the computer's is a finite rounded result, the two
   errors and the total are the differences that rule 4 gives, and they add up. If there's no true
-  answer, or the computer's is infinite or NaN, the total has no figure. (errors.stet)
+  answer, or the computer's is infinite or NaN, the total has no figure. If the stored numbers have
+  no exact result, neither of the two errors has one. (errors.stet)
 - **The verdict.** An answer is judged exactly right just when it is. A wrong, finite one is judged
   the nearest just when the true answer would be stored as the same value. Marking the wrong digits
   loses none of them, but where the mark starts is only tested. (verdict.stet)

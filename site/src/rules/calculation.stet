@@ -81,13 +81,13 @@ pub fn Calculation.rounding_at(self, stage: Stage) -> Rounding? {
 }
 
 pub fn Calculation.events(self) -> List<Event> {
-  claim every stage: Stage {
-    result.has(:overflow(stage)) == (@rounding_at(stage) is some(step) and step.overflowed())
-  }
-
-  claim every stage: Stage {
-    result.has(:underflow(stage)) == (@rounding_at(stage) is some(step) and step.underflowed())
-  }
+  // These name each number themselves, so a slip in `rounding_at` can't blame the wrong one.
+  claim result.has(:overflow(:first)) == @first.overflowed()
+  claim result.has(:overflow(:second)) == @second.overflowed()
+  claim result.has(:overflow(:result)) == (@outcome is :rounded(step) and step.overflowed())
+  claim result.has(:underflow(:first)) == @first.underflowed()
+  claim result.has(:underflow(:second)) == @second.underflowed()
+  claim result.has(:underflow(:result)) == (@outcome is :rounded(step) and step.underflowed())
 
   claim result.has(:division_by_zero) == (@operation == :divide and @second.stored.is_zero())
   claim result.has(:not_a_number) == @answer().is_nan()

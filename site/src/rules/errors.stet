@@ -69,6 +69,11 @@ pub fn split(done: Calculation) -> Errors {
     result.total is :infinite
   }
 
+  // Nor for either of its parts, when there's no exact result to measure them from.
+  claim if done.true_answer is none or done.outcome is :by_rule(_) {
+    result.input is not :exact(_) and result.operation is :unmeasurable
+  }
+
   wanted = done.true_answer else return without_rounding(:unmeasurable)
   :rounded(step) = done.outcome
     else return without_rounding(if done.answer().is_nan() { :unmeasurable } else { :infinite })

@@ -54,6 +54,15 @@ pub fn Operation.perform(self, left: Float, right: Float) -> Outcome {
     result.stored().is_nan() == (left.is_zero() or left.is_nan())
   }
 
+  // Nor does an input that overflowed, except that dividing by one gives zero.
+  claim if left.is_infinite() or right.is_infinite() {
+    if self == :divide and left.is_finite() {
+      result is :rounded(step) and step.exact.top() == 0 and step.stored.is_zero()
+    } else {
+      result is :by_rule(float) and not float.is_finite()
+    }
+  }
+
   // A product or a quotient has the usual sign, even if it's a zero or an infinity.
   claim if self is :multiply | :divide and not result.stored().is_nan() {
     result.stored().is_negative == (left.is_negative != right.is_negative)

@@ -106,7 +106,9 @@ view Arrow(from: Spot, to: Spot, name: Str, is_zero: Bool, ...div) {
     style.width="{(right - left).round_to(2)}%"
     ...
   >
-    <span class={if right < 100.0 - room { "after" } else if left > room { "before" } else { "over" }}>
+    <span
+      class={if right < 100.0 - room { "after" } else if left > room { "before" } else { "over" }}
+    >
       if is_zero { "{name}: 0" } else { {name} }
     </span>
   </div>
