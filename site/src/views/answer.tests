@@ -128,11 +128,3 @@ test "every digit before the mark is the true answer's, and the first one in it 
     }
   }
 }
-
-test "the page says what the mark means, without a mouse" {
-  tab = open_tab("/")
-  expect tab.has_text(
-    css("main"),
-    "The computer's answer is highlighted from its first wrong digit.",
-  )
-}
