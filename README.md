@@ -29,9 +29,9 @@ The brief doesn't settle these.
 - **Should an answer that's only missing digits be marked?** In a byte, 8.17 + 0 gives 8. No digit
   that's shown is wrong, so nothing is marked, and only the sentence below says that it isn't exact.
   It could be written as 8.0, with the 0 marked.
-- **Should the line show the input error of a large overflow?** For 200 × 3.3, the true answer and the
-  exact product are both off the end of the line, so the arrow between them has no length, and only
-  the figures below give that error. A second line could show it, but would have no ticks.
+- **Should the line show the input error of a large overflow?** For 200 × 3.3, the true answer and
+  the exact product are both off the end of the line, so the arrow between them has no length, and
+  only the figures below give that error. A second line could show it, but would have no ticks.
 
 ## The rules
 

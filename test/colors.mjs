@@ -79,10 +79,14 @@ const profile = mkdtempSync(join(tmpdir(), "colors-"));
 const flags = ["--headless", "--remote-debugging-pipe", `--user-data-dir=${profile}`];
 if (process.env.STET_NO_BROWSER_SANDBOX) flags.push("--no-sandbox");
 const browser = spawn(process.env.CHROME_PATH ?? "chromium", flags, {
-  stdio: ["ignore", "ignore", "ignore", "pipe", "pipe"],
+  stdio: ["ignore", "ignore", "pipe", "pipe", "pipe"],
   timeout: 120_000,
 });
-const stopped = once(browser, "exit");
+
+// Its helpers can outlast it and still write to the profile. They share its standard error, so
+// waiting for that to close waits for them too.
+browser.stderr.resume();
+const stopped = once(browser, "close");
 
 // Chromium's messages are JSON, and each ends with a zero byte. A reply has its call's id, and an
 // event has a method.
@@ -147,5 +151,5 @@ try {
   browser.kill();
   await stopped;
   server.close();
-  rmSync(profile, { recursive: true, force: true, maxRetries: 10 });
+  rmSync(profile, { recursive: true });
 }
