@@ -5,7 +5,7 @@ A calculator for beginners that shows why a tenth plus two tenths isn't quite th
 Type two decimals, pick an operation, and choose how many bits go to the scale and to the
 precision, or start from one of the examples. The page then shows:
 
-- the computer's answer under the true one, marked from its first wrong digit;
+- the computer's answer under the true one, marked from the place where its error starts;
 - a number line of the storable numbers nearby, with one arrow for the error that the inputs brought
   and one for the error that the operation added. It zooms out as far as every storable number;
 - for each input and for the result, the doubling that gives its digits, the rounding decision, its
@@ -22,17 +22,6 @@ no server. These commands need Node 22.15 or later, and some tests need Chromium
     stet prove          # proves the claims
     stet release        # writes site/dist, which has to be served at the top of its site
 
-## Open questions
-
-The brief doesn't settle these.
-
-- **Should an answer that's only missing digits be marked?** In a byte, 8.17 + 0 gives 8. No digit
-  that's shown is wrong, so nothing is marked, and only the sentence below says that it isn't exact.
-  It could be written as 8.0, with the 0 marked.
-- **Should the line show the input error of a large overflow?** For 200 × 3.3, the true answer and
-  the exact product are both off the end of the line, so the arrow between them has no length, and
-  only the figures below give that error. A second line could show it, but would have no ticks.
-
 ## The rules
 
 1. **Stored values and errors are shown exactly,** however many digits that takes. Digits that repeat
@@ -42,6 +31,23 @@ The brief doesn't settle these.
 3. **Overflow, underflow to zero and division by zero are each named** when they happen.
 4. **The two errors add up to the total.** The input error is the exact result of the stored numbers
    minus the true answer. The operation's error is the computer's answer minus that exact result.
+5. **The mark starts at the decimal place of the total error's first nonzero digit,** and runs to the
+   answer's end. An answer that ends before that place gets zeros out to it, with the last one marked,
+   as in 100.[0], but only at the top of the page. If that place is left of the answer's first digit,
+   every digit is marked. An exactly right answer has no mark, and nor has an infinity, a NaN or an
+   answer with no true one to compare.
+6. **A fraction in the rows under the line is followed by its "about" size.**
+7. **A tie is named beside the line,** just when the exact result is halfway between two finite
+   storable numbers.
+8. **When "Show all" has too many ticks to draw, its band marks where the gap between neighbors
+   doubles:** the four places farthest from zero on each side, or all if there are fewer. The caption
+   gives the smallest and the largest gap.
+9. **From 320 pixels up,** every label on the line stays inside its figure, and boxes that are side by
+   side are level.
+10. **A printed page keeps the line's ticks, arrows and blue stretch,** even with backgrounds off.
+
+One limit: **a large overflow gets no second line.** For 200 × 3.3, the true answer and the exact
+product are both off the end of the line, so only the figures under it give the input error.
 
 Where the brief is silent, these were the choices.
 
@@ -50,6 +56,9 @@ Where the brief is silent, these were the choices.
 - Overflow starts half a gap past the largest number, and underflow at half of the smallest.
 - Any divisor that's stored as zero is named as a division by zero, even in 0 ÷ 0.
 - A typed number may have up to 1,100 digits, and an exponent from -999 to 999.
+- A minus sign isn't a digit, so it's never marked.
+- Only the band of "Show all" has the marks of rule 8. A second line that's too crowded for its ticks
+  is a plain band.
 
 ## What's proved
 
