@@ -1,4 +1,4 @@
-import test_tabs { css, open_tab }
+import test_tabs { BrowserTab, css, open_tab }
 import ../rules/helpers { number }
 import ../rules/operation { Operation }
 import ../rules/ratio { Ratio }
@@ -89,6 +89,63 @@ test "an answer of 0 is marked when that digit is wrong" {
 
   tab.visit("/?a=-10.1&op=subtract&b=-12&scale=5&precision=1")
   expect tab.texts(css("#answer dd")) == ["1.9", "0"] and tab.texts(css("#answer mark")) == ["0"]
+}
+
+// The answer at the top of the page, with its marked digits in square brackets.
+fn headline(tab: BrowserTab) -> Text {
+  shown = tab.texts(css("#stored-answer .exact"))[0]
+  if tab.count(css("#answer mark")) == 0 { return shown }
+  marked = tab.texts(css("#answer mark")).join("")
+  "{shown.strip_suffix(marked) else panic("the mark stops before the answer does")}[{marked}]"
+}
+
+test "the mark starts at the place of the total error's first digit" {
+  tab = open_tab("/")
+  for (query, expected) in [
+    ("a=0.1&b=0.2", "0.300[78125]"),
+    ("a=0.1&b=0.2&scale=5&precision=10", "0.299[8046875]"),
+    (
+      "a=0.7&b=0.1&scale=11&precision=52",
+      "0.7999999999999999[3338661852249060757458209991455078125]",
+    ),
+    ("a=0.1&op=divide&b=0.7", "0.143[06640625]"),
+    ("a=16777216&b=1&scale=8&precision=23", "1677721[6]"),
+    ("a=1000000001&op=subtract&b=999999980&scale=8&precision=23", "[0]"),
+  ] {
+    tab.visit("/?{query}")
+    expect headline(tab) == expected
+  }
+}
+
+test "an answer that ends before its error starts gets zeros, but only at the top of the page" {
+  tab = open_tab("/")
+  for (query, padded, plain, named) in [
+    ("a=100&b=0.1", "100.[0]", "100", ""),
+    ("a=8.17&b=0&precision=3", "8.[0]", "8", ""),
+    ("a=0.5&b=0.0001", "0.500[0]", "0.5", ""),
+    ("a=0.005&op=multiply&b=0.005", "0.0000[0]", "0", "Underflow to zero"),
+    ("a=-0.005&op=multiply&b=0.005", "−0.0000[0]", "−0", "Underflow to zero"),
+  ] {
+    tab.visit("/?{query}")
+    expect headline(tab) == padded
+    expect tab.texts(css("#ledger dd"))[4] == plain and tab.texts(css("td .chosen"))[0] == plain
+    expect tab.texts(css("#events strong")).join(", ") == named
+  }
+}
+
+test "there's no mark on a right answer, or on one that can't be compared" {
+  tab = open_tab("/")
+  for (query, expected) in [
+    ("a=0.5&b=0.25", "0.75"),
+    ("a=0.1&op=subtract&b=0.1", "0"),
+    ("a=-0&b=-0", "−0"),
+    ("a=16&op=multiply&b=16", "∞"),
+    ("a=300&op=subtract&b=300", "NaN"),
+    ("a=-1&op=divide&b=0", "−∞"),
+  ] {
+    tab.visit("/?{query}")
+    expect headline(tab) == expected
+  }
 }
 
 type Whole = Int where -99 <= it <= 99
