@@ -152,36 +152,35 @@ type Whole = Int where -99 <= it <= 99
 type Gap = Int where -3 <= it <= 3
 type FewBits = Int where 1 <= it <= 4
 
-// The digits of a number's size, down to this many places after the point.
-fn digits_of(number: Ratio, places: Size) -> Text {
-  shifted = number.abs().scaled(10, places)
-  division = shifted.numerator.magnitude.div_rem(shifted.denominator) else never
-  division.quotient.decimal().pad_start(places + 1, fill: '0')
-}
-
-// The two numbers are near each other, so that a difference often loses all of its digits.
-test "every digit before the mark is the true answer's, and the first one in it isn't" (
+// The two numbers are near each other, so that a difference often loses all of its digits. With 6
+// bits of scale nothing here overflows.
+test "an answer is marked just when it's wrong, from its error's place, and keeps its value" (
   a: Whole,
   gap: Gap,
   precision: FewBits,
 ) {
   set_time_limit(5m)
-  tab = open_tab("/?a={a}.1&b={a + gap}&scale=5&precision={precision}")
+  tab = open_tab("/?a={a}.1&b={a + gap}&scale=6&precision={precision}")
   for op in Operation.all {
     tab.click(op.label)
     wanted = op.exactly(number("{a}.1"), number("{a + gap}")) else continue
-    shown = tab.texts(css("#stored-answer .exact"))[0].replace("−", "")
-    marked = tab.texts(css("#answer mark")).join("").replace("−", "").replace(".", "")
-    digits = shown.replace(".", "")
-    truth = digits_of(wanted, shown.cut('.').1?.size else 0)
-
-    // If one number has more digits before the point, not even the first digits line up.
-    agreed = digits.size - marked.size
-    if truth.size != digits.size {
-      expect agreed == 0
-    } else {
-      expect digits[..agreed] == truth[..agreed]
-      expect marked.is_empty() or digits[agreed] != truth[agreed]
+    stored = tab.texts(css("#ledger dd"))[4]
+    error = number(stored).minus(wanted).abs()
+    (before, some(rest)) = headline(tab).cut('[') else {
+      expect error.is_zero() and headline(tab) == stored
+      continue
     }
+
+    marked = rest.replace("]", "")
+    shown = before + marked
+    expect marked.size > 0 and marked[0].is_digit()
+    expect shown.starts_with(stored) and number(shown).equals(number(stored))
+    expect shown == stored or marked == "0"
+
+    // This is what a 1 in the first marked place would be worth.
+    places = shown.cut('.').1?.size else 0
+    unit = Ratio.whole(1).scaled(10, marked.replace(".", "").size - 1 - places)
+    expect not error.is_below(unit)
+    expect error.is_below(unit.scaled(10, 1)) or before is "" | "−"
   }
 }
