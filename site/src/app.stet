@@ -71,7 +71,8 @@ view Breakdown(done: Calculation) {
 view FinePrint() {
   <footer class="muted">
     "Every number here is exact unless it says “about”. "
-    "The computer's answer is highlighted from its first wrong digit. "
+    "The computer's answer is highlighted from the decimal place of the total error's first "
+    "nonzero digit, and gets extra zeros if it ends before that place. "
     "Digits with a line over them repeat forever, "
     "and a number whose digits take too long to repeat is written as a fraction. "
     "The bits follow IEEE 754, the standard behind the floats of Python, Java and JavaScript."

@@ -108,7 +108,13 @@ test "every part of the page draws, whatever goes wrong in the calculation" (
   tab = open_tab("/?{numbers}&scale={scale}&precision={precision - 1}")
   tab.click(op.result_name)
   expect tab.count(css("#packed .cells span")) == scale + precision
-  expect tab.texts(css("#ledger dd"))[4] == tab.texts(css("#stored-answer .exact"))[0]
+
+  // The top of the page may add zeros, and then marks the last.
+  (stored, shown) = (tab.texts(css("#ledger dd"))[4], tab.texts(css("#stored-answer .exact"))[0])
+  if shown != stored {
+    expect shown.starts_with(stored) and number(shown).equals(number(stored))
+    expect tab.texts(css("#answer mark")) == ["0"]
+  }
 }
 
 type Hundredths = Int where -999 <= it <= 999
@@ -146,7 +152,7 @@ test "the figures that are shown add up, and agree from one part to the next" (
 
 // Only a mouse can bring up a tooltip, so a new one needs a row here and a sentence on the page.
 const tooltips: List<(Text, Text)> = [
-  ("mark", "The computer's answer is highlighted from its first wrong digit."),
+  ("mark", "highlighted from the decimal place of the total error's first nonzero digit"),
   (".cycle", "Digits with a line over them repeat forever"),
 ]
 

@@ -1,5 +1,7 @@
 // The computer's answer, beside the true one.
 import ../rules/calculation { Calculation }
+import ../rules/float { Float }
+import ../rules/mark
 import ../rules/notation
 import ../rules/verdict { Verdict }
 import ./events { Events }
@@ -9,7 +11,8 @@ import ./numbers { Exact, Stored }
 const longest_headline = 26
 
 pub view Answer(done: Calculation) {
-  live is_long = numbers.stored_text(done.answer()).size > longest_headline
+  live parts = mark.of_answer(done)?.cut()
+  live is_long = @parts is some((plain, marked)) and plain.size + marked.size > longest_headline
     or done.true_answer is some(wanted) and notation.text(wanted).size > longest_headline
 
   <section id="answer" aria-label="The answer">
@@ -23,22 +26,22 @@ pub view Answer(done: Calculation) {
         }
       </dd>
       <dt>"The computer's"</dt>
-      <dd id="stored-answer"><MarkedAnswer done={done}/></dd>
+      <dd id="stored-answer"><MarkedAnswer answer={done.answer()} parts={@parts}/></dd>
     </dl>
     <Events done={done}/>
     if verdict.judge(done) is some(found) { <Comment found={found}/> }
   </section>
 }
 
-view MarkedAnswer(done: Calculation) {
-  answer = done.answer()
-
-  if done.true_answer is some(wanted) and answer.is_finite() {
-    (right, wrong) = verdict.cut_at_first_wrong_digit(answer.value(), wanted)
+view MarkedAnswer(answer: Float, parts: (Text, Text)?) {
+  if parts is some((plain, marked)) {
     <span class="exact">
-      if answer.is_zero() and answer.is_negative { "−" }
-      {right}
-      <mark title="The digits go wrong from here">{wrong}</mark>
+      {plain}
+      if not marked.is_empty() {
+        <mark title="Highlighted from the decimal place of the total error's first nonzero digit">
+          {marked}
+        </mark>
+      }
     </span>
     <numbers.Hint number={answer.value()} digits={notation.write(answer.value()).digits}/>
   } else {

@@ -47,7 +47,7 @@ test "zero divided by zero has no answer at all" {
 test "each answer is beside its own name, and a zero keeps its sign" {
   tab = open_tab("/?a=-0.005&op=multiply&b=0.005")
   expect tab.texts(css("#answer dl > *"))
-    == ["The true answer", "−0.000025", "The computer's", "−0"]
+    == ["The true answer", "−0.000025", "The computer's", "−0.00000"]
 }
 
 test "an answer that's right by luck says so" {
@@ -146,6 +146,11 @@ test "there's no mark on a right answer, or on one that can't be compared" {
     tab.visit("/?{query}")
     expect headline(tab) == expected
   }
+}
+
+test "the mark's tooltip says where it starts" {
+  expect open_tab("/").attribute(css("#answer mark"), "title")
+    == "Highlighted from the decimal place of the total error's first nonzero digit"
 }
 
 type Whole = Int where -99 <= it <= 99

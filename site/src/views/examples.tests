@@ -10,7 +10,7 @@ table promised(example: Example) -> (Str, Str) {
   :absorbed     => ("16777216", "")
   :cancellation => ("0.01171875", "")
   :overflow     => ("∞", "Overflow")
-  :underflow    => ("0", "Underflow to zero")
+  :underflow    => ("0.00000", "Underflow to zero")
   :hidden_zero  => ("∞", "Underflow to zero, Division by zero")
 }
 
