@@ -192,3 +192,25 @@ test "every label on the line is on a small phone's screen" {
     }
   }
 }
+
+// The text of each label on this figure's line that touches or crosses the figure's border.
+fn stray_labels(tab: BrowserTab, figure: Str) -> List<Text> {
+  border = tab.bounding_box(css(figure))
+  labels = css("{figure} :is(.pin span, .arrow span, .tick-label)")
+  names = tab.texts(labels)
+  var stray = List<Text>()
+  for i, box in tab.bounding_boxes(labels) {
+    is_inside = border.x + 1.0 < box.x
+      and box.x + box.width < border.x + border.width - 1.0
+      and border.y + 1.0 < box.y
+    if not is_inside { stray.push(names[i]) }
+  }
+
+  stray
+}
+
+test "the opening page's labels are inside its figure on a small phone" {
+  tab = open_tab("/")
+  tab.resize(320, 640)
+  expect stray_labels(tab, "#close-up") == []
+}
