@@ -82,6 +82,27 @@ test "nothing is cut off or spills sideways on a phone, however long the numbers
   }
 }
 
+test "boxes that are side by side are level, at any width" {
+  set_time_limit(5m)
+  tab = open_tab("/")
+  for query in ["a=0.1", "a=1e-9&b=1&scale=8&precision=23", "a=oops", "b=oops"] {
+    tab.visit("/?{query}")
+    for width in [320, 330, 360, 640, 641, 961] {
+      tab.resize(width, 740)
+      for kind in [
+        "input:not([type=range])", ".presets button", "#doublings li", ".candidate", ".cells",
+      ] {
+        if tab.count(css(kind)) == 0 { continue }
+        boxes = tab.bounding_boxes(css(kind))
+        for box in boxes {
+          beside = boxes.filter(other => box.y <= other.y < box.y + box.height)
+          expect beside.all(other => other.y == box.y)
+        }
+      }
+    }
+  }
+}
+
 test "the longest stored value is shown whole, and can be pasted back" {
   set_time_limit(120s)
   tab = open_tab("/?a=-5e-324&b=0&scale=11&precision=52")

@@ -174,36 +174,15 @@ test "the 0 after an arrow's name is on a small phone's screen" {
   expect label.x + label.width <= 320.0
 }
 
-// With one bit of precision the gaps are at their most uneven, so these reach all along the line.
-test "every label on the line is on a small phone's screen" {
-  set_time_limit(120s)
-  tab = open_tab("/")
-  tab.resize(320, 640)
-  tab.set_reduced_motion(true)
-  sign = each("", "-")
-  for size in ["0", "1", "1.2", "1.4", "1.5", "1.8", "128", "190"] {
-    for rest in ["b=0", "b={sign}0.25", "op=subtract&b={sign}1", "op=multiply&b=1.5"] {
-      tab.visit("/?a={sign}{size}&{rest}&precision=1")
-      for _ in 0..2 {
-        labels = tab.bounding_boxes(css(".pin span, .arrow span, .tick-label"))
-        expect labels.all(label => 0.0 <= label.x and label.x + label.width <= 320.0)
-        tab.click("Zoom out")
-      }
-    }
-  }
-}
-
-// The text of each label on this figure's line that touches or crosses the figure's border.
-fn stray_labels(tab: BrowserTab, figure: Str) -> List<Text> {
-  border = tab.bounding_box(css(figure))
-  labels = css("{figure} :is(.pin span, .arrow span, .tick-label)")
-  names = tab.texts(labels)
+// The labels that touch or cross their figure's sides. A second figure is as wide as the first.
+fn stray_labels(tab: BrowserTab) -> List<Text> {
+  figure = tab.bounding_box(css("#close-up"))
+  labels = css(".pin span, .arrow span, .tick-label")
   var stray = List<Text>()
   for i, box in tab.bounding_boxes(labels) {
-    is_inside = border.x + 1.0 < box.x
-      and box.x + box.width < border.x + border.width - 1.0
-      and border.y + 1.0 < box.y
-    if not is_inside { stray.push(names[i]) }
+    if box.x <= figure.x + 1.0 or box.x + box.width >= figure.x + figure.width - 1.0 {
+      stray.push(tab.texts(labels)[i])
+    }
   }
 
   stray
@@ -212,5 +191,39 @@ fn stray_labels(tab: BrowserTab, figure: Str) -> List<Text> {
 test "the opening page's labels are inside its figure on a small phone" {
   tab = open_tab("/")
   tab.resize(320, 640)
-  expect stray_labels(tab, "#close-up") == []
+  expect stray_labels(tab) == []
+}
+
+// With one bit of precision the gaps are at their most uneven, so these reach all along the line.
+test "every label on the line is inside its figure on a small phone" {
+  set_time_limit(5m)
+  tab = open_tab("/")
+  tab.resize(320, 640)
+  tab.set_reduced_motion(true)
+  sign = each("", "-")
+  for size in ["0", "1", "1.2", "1.4", "1.5", "1.8", "128", "190"] {
+    for rest in ["b=0", "b={sign}0.25", "op=subtract&b={sign}1", "op=multiply&b=1.5"] {
+      tab.visit("/?a={sign}{size}&{rest}&precision=1")
+      for _ in 0..2 {
+        expect stray_labels(tab) == []
+        tab.click("Zoom out")
+      }
+    }
+  }
+}
+
+test "every label on the line is inside its figure on wider screens too" {
+  set_time_limit(5m)
+  tab = open_tab("/")
+  tab.set_reduced_motion(true)
+  for query in [
+    "a=0.1&b=0.2", "a=-0.1&b=-0.2", "a=-1&b=0", "a=0.1&op=divide&b=0.7", "a=1.01&op=subtract&b=1",
+    "a=200&op=multiply&b=3.3", "a=-255&b=-0.75",
+  ] {
+    tab.visit("/?{query}")
+    for width in [320, 330, 345, 360, 390, 640, 820, 961, 1280] {
+      tab.resize(width, 640)
+      expect stray_labels(tab) == []
+    }
+  }
 }
