@@ -66,18 +66,20 @@
 .arrow.leftward::after { left: -2px; scale: -1; }
 .arrow.headless::after { content: none; }
 
+/* On the smallest phones a label shrinks with the line, so that it needs no more of it. */
 .arrow span {
   top: calc(2px - 0.5rem);
   padding: 0 0.2rem;
   background: var(--card);
-  font-size: 0.8rem;
+  font-size: min(0.8rem, 4.3cqw);
   font-weight: 600;
   line-height: 1rem;
   white-space: nowrap;
 }
 
-.arrow .after { left: calc(100% + 0.3rem); }
-.arrow .before { right: calc(100% + 0.3rem); }
+/* If a wide font makes it too long all the same, it slides back to stay in the figure's padding. */
+.arrow .after { left: calc(100% + 0.3rem); translate: min(0px, var(--room-after) + 0.5rem - 100%); }
+.arrow .before { right: calc(100% + 0.3rem); translate: max(0px, 100% - var(--room-before) - 0.5rem); }
 .arrow .over { top: -1.1rem; left: 50%; translate: -50%; }
 
 @media (prefers-reduced-motion: no-preference) {

@@ -104,6 +104,8 @@ view Arrow(from: Spot, to: Spot, name: Str, is_zero: Bool, ...div) {
     class.headless={right - left < 1.0}
     style.left="{left.round_to(2)}%"
     style.width="{(right - left).round_to(2)}%"
+    style.--room-before="{left.round_to(2)}cqw"
+    style.--room-after="{(100.0 - right).round_to(2)}cqw"
     ...
   >
     <span

@@ -6,7 +6,12 @@ input { height: 2.75rem; font: 500 1.35rem var(--font-digits); }
 
 /* On a phone the two numbers share a row, so that the answer is on the first screen. */
 @media (max-width: 40rem) {
-  section { display: grid; grid-template-columns: repeat(2, minmax(0, 1fr)); align-content: start; }
+  section { display: grid; grid-template-columns: repeat(2, minmax(0, 1fr)); align-content: start; row-gap: 0; }
   input { width: 100%; font-size: 1.1rem; }
-  .segmented { grid-area: 2 / 1 / 3 / 3; margin: 0; }
+  .segmented { grid-area: 4 / 1 / 5 / 3; margin: var(--gap) 0 0; }
+
+  /* Their names, boxes and advice share three rows, so the boxes stay level if one name wraps. */
+  .number-field, label { display: grid; grid-template-rows: subgrid; }
+  .number-field { grid-row: span 3; }
+  label { grid-row: span 2; align-items: end; column-gap: 0; }
 }

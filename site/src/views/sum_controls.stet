@@ -24,7 +24,7 @@ pub view SumControls(edit first: Text, edit operation: Operation, edit second: T
 view NumberField(id: Literal, label: Str, edit text: Text) {
   live mistake = mistake_in(@text)
 
-  <div>
+  <div class="number-field">
     <label>
       {label}
       <input
