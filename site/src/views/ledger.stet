@@ -9,7 +9,11 @@ pub view Ledger(done: Calculation) {
 
   <dl id="ledger">
     <Row title="True answer" note="of the numbers as you typed them">
-      if done.true_answer is some(wanted) { <Exact number={wanted}/> } else { "There is none" }
+      if done.true_answer is some(wanted) {
+        <Exact number={wanted} has_hint_if_fraction={true}/>
+      } else {
+        "There is none"
+      }
     </Row>
     <Row title="Input error" note="from rounding those two numbers" class="error input-error">
       <Amount error={@found.input}/>
@@ -21,7 +25,11 @@ pub view Ledger(done: Calculation) {
         <Stored float={done.second.stored}/>
         if done.outcome is :rounded(_) { " =" }
       </div>
-      if done.outcome is :rounded(step) { <Exact number={step.exact}/> } else { "There is none" }
+      if done.outcome is :rounded(step) {
+        <Exact number={step.exact} has_hint_if_fraction={true}/>
+      } else {
+        "There is none"
+      }
     </Row>
     <Row title="Operation's error" note="from rounding that {name}" class="error operation-error">
       <Amount error={@found.operation}/>

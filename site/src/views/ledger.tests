@@ -29,6 +29,25 @@ test "an error whose digits take too long to repeat is a fraction" {
   expect tab.texts(css("#ledger .error dd")) == ["0", "−7/118784 (about −5.89 × 10⁻⁵)"]
 }
 
+test "a true answer or an exact result that's a fraction has its size too" {
+  tab = open_tab("/?a=0.1&op=divide&b=0.7")
+  expect tab.texts(css("#ledger dd"))[2] == "0.10009765625 ÷ 0.69921875 = 205/1432 (about 0.143)"
+  tab.visit("/?a=-1&op=divide&b=29")
+  expect tab.texts(css("#ledger dd"))[0] == "−1/29 (about −0.0345)"
+  expect tab.texts(css("#ledger dd"))[2] == "−1 ÷ 29 = −1/29 (about −0.0345)"
+}
+
+test "a true answer or an exact result that's written in digits has nothing after it" {
+  tab = open_tab("/")
+  for (query, wanted, exact) in [
+    ("a=1&op=divide&b=3", "0.(3)", "1 ÷ 3 = 0.(3)"),
+    ("a=1e8&b=1&scale=8&precision=23", "100000001", "100000000 + 1 = 100000001"),
+  ] {
+    tab.visit("/?{query}")
+    expect tab.texts(css("#ledger dd"))[0] == wanted and tab.texts(css("#ledger dd"))[2] == exact
+  }
+}
+
 test "an error that isn't a number says so" {
   tab = open_tab("/?a=1000&b=1")
   expect tab.texts(css("#ledger dd"))

@@ -7,7 +7,12 @@ import ../rules/rough
 // From this power of ten on, a person would have to count zeros to see a number's size.
 const hard_to_read_magnitude = 7
 
-pub view Exact(number: Ratio, has_hint: Bool = false, has_plus: Bool = false) {
+pub view Exact(
+  number: Ratio,
+  has_hint: Bool = false,
+  has_hint_if_fraction: Bool = false,
+  has_plus: Bool = false,
+) {
   live written = notation.write(number)
   shows_plus = has_plus and not number.is_negative() and not number.is_zero()
 
@@ -23,7 +28,9 @@ pub view Exact(number: Ratio, has_hint: Bool = false, has_plus: Bool = false) {
       {@written.text()}
     }
   </span>
-  if has_hint { <Hint number={number} digits={@written.digits}/> }
+  if has_hint or has_hint_if_fraction and @written.digits is :fraction(_, _) {
+    <Hint number={number} digits={@written.digits}/>
+  }
 }
 
 // Follows a number that's hard to take in with its rough size, or says that it repeats.
