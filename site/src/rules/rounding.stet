@@ -35,6 +35,9 @@ pub fn Rounding.outer(self) -> Float {
 pub fn Rounding.overflowed(self) -> Bool { @stored.is_infinite() }
 pub fn Rounding.underflowed(self) -> Bool { @stored.is_zero() and not @exact.is_zero() }
 
+// Whether the number is just halfway between two finite ones. Halfway to infinity is an overflow.
+pub fn Rounding.is_tie(self) -> Bool { @place == :halfway and @outer().is_finite() }
+
 // To keep to whole numbers, the claims measure in units, multiplied by the exact denominator.
 spec fn position(exact: Ratio, format: Format) -> Int {
   exact.top() * big.power(2, format.unit_halvings())

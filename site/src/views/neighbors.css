@@ -14,6 +14,8 @@ figure {
   font-size: 0.8rem;
 }
 
+#tie { margin-top: 0.35rem; color: var(--foreground); }
+
 /* This leaves room for the zoom buttons. */
 #close-up .caption { padding-right: 7.5rem; }
 

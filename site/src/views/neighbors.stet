@@ -43,6 +43,12 @@ pub view Neighbors(wanted: Ratio, step: Rounding, result_name: Str) {
     step={step}
     result_name={result_name}
   >
+    if step.is_tie() {
+      <p id="tie">
+        "The exact {result_name} is a tie, just halfway between two storable numbers, "
+        "so the computer's answer is the even one of the two, whose last bit is 0."
+      </p>
+    }
     <buttons.Buttons
       can_zoom_in={@level > 0}
       can_zoom_out={@level < @lines.size - 1}

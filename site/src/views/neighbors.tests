@@ -41,6 +41,44 @@ test "negative numbers give the mirror image" {
   expect tab.count(css(".leftward")) == 2
 }
 
+test "a tie is named beside the line, at any zoom" {
+  tab = open_tab("/")
+  for _ in 0..2 {
+    expect tab.texts(css("#close-up #tie")) == [
+      "The exact sum is a tie, just halfway between two storable numbers, "
+        + "so the computer's answer is the even one of the two, whose last bit is 0.",
+    ]
+    tab.click("Zoom out")
+  }
+}
+
+test "only an exact result that's halfway between two finite numbers is called a tie" {
+  tab = open_tab("/")
+  for (query, tied) in [
+    ("a=-0.1&b=-0.2", "sum"),
+    ("a=16777216&b=1&scale=8&precision=23", "sum"),
+    ("a=255&b=0.25", "sum"),
+    ("a=17&op=subtract&b=0.5&precision=4", "difference"),
+
+    // This is halfway from zero to the smallest number.
+    ("a=0.00006103515625&op=divide&b=2", "quotient"),
+    ("a=100&b=0.1", ""),
+    ("a=0.5&b=0.25", ""),
+
+    // The first of these is halfway to infinity. In the second, it's an input that ties.
+    ("a=255&b=0.75", ""),
+    ("a=17&b=0&precision=3", ""),
+  ] {
+    tab.visit("/?{query}")
+    if tied.is_empty() {
+      expect tab.count(css("#tie")) == 0
+    } else {
+      expect tab.has_text(css("#tie"), "The exact {tied} is a tie")
+      expect tab.texts(css("#close-up tr:has(.chosen) .bits"))[0].ends_with("0")
+    }
+  }
+}
+
 test "an input error that doesn't fit gets a second line" {
   tab = open_tab("/?a=1.01&op=subtract&b=1")
   expect tab.texts(css(".pin.true")) == ["← true answer", "true answer"]
