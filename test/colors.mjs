@@ -16,6 +16,7 @@ const marks = [
   [".axis", "border-top-color", 3],
   [".axis.crowded::after", "background-color", 1.2],
   [".tick", "background-color", 3],
+  [".gap-mark", "background-color", 3],
   [".catchment", "background-color", 1.2],
   [".pin", "border-left-color", 3],
   [".pin span, .arrow span, .tick-label b", "color", 3],
@@ -30,6 +31,8 @@ const address = "/?a=0.00004&op=divide&b=0.00009";
 // This runs in the page. It lays the colors over each other on a canvas, as the browser does.
 async function findFaint(marks) {
   while (!document.querySelector("#steps")) await new Promise((done) => setTimeout(done, 20));
+  document.querySelector("#close-up [aria-label='Show all']").click();
+  while (!document.querySelector(".gap-mark")) await new Promise((done) => setTimeout(done, 20));
 
   const pen = new OffscreenCanvas(1, 1).getContext("2d");
   const paint = (color) => {

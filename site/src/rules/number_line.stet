@@ -1,6 +1,7 @@
 // Lays out a stretch of the number line. Each position is a percentage of the line's width.
 import big
 import ./float { Float, Format }
+import ./gaps
 import ./ratio { Ratio }
 import ./rounding { Rounding }
 
@@ -172,6 +173,13 @@ pub fn Line.ticks(self) -> List<Float> {
   ticks = List.filled_by(Int(@count()), i => at_rank(@format, rank(@first()) + i))
   proof ranks_leave_no_gap(self, ticks, rank(@first()))
   ticks
+}
+
+// The band of every number is marked where its gap doubles, on both sides of zero.
+pub fn Line.gap_marks(self) -> List<Float> {
+  if not @is_crowded() or self != everything(@format) { return [] }
+  positive = gaps.last_doublings(@format)
+  positive.map(mark => Float { ..mark, is_negative: true }) + positive
 }
 
 // With many ticks, there's only room to label the ends and the answer.

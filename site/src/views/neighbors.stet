@@ -3,14 +3,20 @@ import fields
 import extra/data_table
 import extra/zoomable/buttons
 import ../rules/float { Float, Format }
+import ../rules/gaps
+import ../rules/notation
 import ../rules/number_line { Line }
 import ../rules/ratio { Ratio }
+import ../rules/rough
 import ../rules/rounding { Rounding }
 import ./numbers { Bits, Stored }
 import ./plot { Plot }
 
 // How many more ticks each step of zooming out shows on each side. One more step shows them all.
 const extra_ticks = [0, 2, 6, 14, 30, 62]
+
+// A number with more characters than this is shortened in a caption.
+const longest_in_caption = 16
 
 pub view Neighbors(wanted: Ratio, step: Rounding, result_name: Str) {
   var steps_out = 0
@@ -49,11 +55,13 @@ pub view Neighbors(wanted: Ratio, step: Rounding, result_name: Str) {
         "so the computer's answer is the even one of the two, whose last bit is 0."
       </p>
     }
-    <buttons.Buttons
-      can_zoom_in={@level > 0}
-      can_zoom_out={@level < @lines.size - 1}
-      on.zoom={zoom(value)}
-    />
+    <div class="zoom">
+      <buttons.Buttons
+        can_zoom_in={@level > 0}
+        can_zoom_out={@level < @lines.size - 1}
+        on.zoom={zoom(value)}
+      />
+    </div>
   </Figure>
   if not @line.spot(wanted).is_in_view and @overview.spot(wanted).is_in_view {
     <p>"The input error is too large to fit above, so here it is from farther away."</p>
@@ -91,20 +99,36 @@ view Figure(
       result_name={result_name}
       aria-label="A number line {title}"
     />
-    <div class="caption"><p><Caption line={line}/></p> children()</div>
+    <div class="caption"><p><Caption line={line} format={step.stored.format}/></p> children()</div>
     <Key line={line} answer={step.stored} label="Storable numbers {title}"/>
   </figure>
 }
 
-view Caption(line: Line) {
+view Caption(line: Line, format: Format) {
   count = "{line.count()}".with_commas()
 
   if line.is_crowded() {
     "The gray band holds {count} storable numbers, too many to draw one by one."
+    if not line.gap_marks().is_empty() {
+      places = line.gap_marks().filter(mark => not mark.is_negative).map(mark => both_places(mark))
+      " The green marks ({places.join(", ")}) are the places farthest from zero where the gap "
+      "between neighbors doubles. The smallest gap is {gap_text(gaps.smallest(format))}, "
+      "and the largest is {gap_text(gaps.largest(format))}."
+    }
   } else {
     "Only these {count} ticks can be stored here. "
     "Anything inside the blue stretch rounds to the computer's answer."
   }
+}
+
+fn both_places(mark: Float) -> Text {
+  exact = notation.text(mark.value())
+  "±{if exact.size <= longest_in_caption { exact } else { rough.power(2, mark.exponent()) }}"
+}
+
+fn gap_text(gap: Ratio) -> Text {
+  (exact, brief) = (notation.text(gap), rough.brief(gap))
+  if exact == brief or exact.size > longest_in_caption { brief } else { "{exact} ({brief})" }
 }
 
 data Row { letter: Text, index: Int }

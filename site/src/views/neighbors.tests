@@ -105,6 +105,61 @@ test "zooming out shows more neighbors, and at last every number" {
   expect tab.has_text(css("#close-up"), "holds 63,487 storable numbers")
 }
 
+// Reads each mark's value off the band, which runs from −`reach` to `reach`.
+fn gap_marks(tab: BrowserTab, reach: F64) -> List<Int> {
+  band = tab.bounding_box(css("#close-up .axis"))
+  shares = tab.bounding_boxes(css(".gap-mark"))
+    .map(mark => (mark.x + mark.width / 2.0 - band.x) / band.width)
+  shares.map(share => ((2.0 * share - 1.0) * reach).round().to_int_clamped(-999, 999)).sorted()
+}
+
+test "the band of every number is marked where the gap doubles" {
+  tab = open_tab("/")
+  tab.set_reduced_motion(true)
+  tab.click("Show all")
+  expect gap_marks(tab, 256.0) == [-128, -64, -32, -16, 16, 32, 64, 128]
+  expect tab.texts(css("#close-up .caption p"))[0]
+    == "The gray band holds 7,679 storable numbers, too many to draw one by one. The green marks "
+      + "(±16, ±32, ±64, ±128) are the places farthest from zero where the gap between neighbors "
+      + "doubles. The smallest gap is 0.00006103515625 (about 6.10 × 10⁻⁵), and the largest is 0.5."
+
+  tab.type("Scale", "2")
+  expect gap_marks(tab, 4.0) == [-2, 2]
+  expect tab.has_text(css("#close-up .caption"), "marks (±2) are")
+  expect tab.has_text(css("#close-up .caption"), "is 0.00390625, and the largest is 0.0078125.")
+}
+
+test "a double's marks and gaps are too long to write out" {
+  tab = open_tab("/?scale=11&precision=52")
+  tab.click("Show all")
+  expect tab.count(css(".gap-mark")) == 8
+  expect tab.has_text(css("#close-up .caption"), "marks (±2¹⁰²⁰, ±2¹⁰²¹, ±2¹⁰²², ±2¹⁰²³) are")
+  expect tab.has_text(
+    css("#close-up .caption"),
+    "The smallest gap is about 4.94 × 10⁻³²⁴, and the largest is about 2.00 × 10²⁹².",
+  )
+}
+
+test "the zoom buttons stay where they are when the caption grows" {
+  tab = open_tab("/")
+  tab.resize(each(320, 1280), 2000)
+  before = tab.bounding_box("Zoom in")
+  tab.click("Show all")
+  expect tab.bounding_box("Zoom in") == before
+  expect tab.bounding_boxes(css("#close-up .caption p")).all(text => not text.overlaps(before))
+}
+
+test "no other line has those marks" {
+  tab = open_tab("/?precision=3")
+  tab.click("Show all")
+  expect tab.count(css(".tick")) == 239 and tab.count(css(".gap-mark")) == 0
+  expect not tab.has_text(css("#close-up"), "gap")
+
+  tab.visit("/?a=0.00004&op=divide&b=0.00009")
+  expect tab.count(css("#overview .axis.crowded")) == 1 and tab.count(css(".gap-mark")) == 0
+  expect not tab.has_text(css("#overview"), "gap")
+}
+
 test "an overflow runs off the end of the line, and a division by zero has no line" {
   tab = open_tab("/?a=240&b=8&precision=3")
   expect tab.texts(css("#close-up td .exact")) == ["208", "224", "240"]

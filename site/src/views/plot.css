@@ -16,6 +16,9 @@
   background: color-mix(in srgb, var(--foreground) 22%, transparent);
 }
 
+/* The gap doubles where the scale goes up, so these have the scale's color. */
+.gap-mark { top: calc(var(--axis) - 0.7rem); width: 2px; height: 1.4rem; translate: -50%; background: var(--tone); }
+
 .tick-label { top: calc(var(--axis) + 0.85rem); display: grid; justify-items: center; translate: -50%; }
 .tick-label b { width: 1.4rem; border-radius: 50%; font-size: 0.8rem; line-height: 1.4rem; text-align: center; }
 .tick-label span { font: 0.75rem/1.7 var(--font-digits); }

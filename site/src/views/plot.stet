@@ -61,6 +61,9 @@ view Axis(line: Line, answer: Float) {
   for i, tick in line.ticks() key i {
     <div class="tick" style.left="{line.stored_spot(tick).percent.round_to(2)}%"></div>
   }
+  for i, mark in line.gap_marks() key i {
+    <div class="gap-mark scale" style.left="{line.stored_spot(mark).percent.round_to(2)}%"></div>
+  }
   for i, tick in labeled key i {
     <div
       class="tick-label"
