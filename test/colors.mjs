@@ -1,12 +1,7 @@
 #!/usr/bin/env node
 // Checks that each mark that carries meaning stands out from what's behind it, in each set of
 // colors that a person can choose. It's a script because a page test can't read a color.
-import { spawn } from "node:child_process";
-import { once } from "node:events";
-import { mkdtempSync, readFileSync, rmSync } from "node:fs";
-import { createServer } from "node:http";
-import { tmpdir } from "node:os";
-import { extname, join } from "node:path";
+import { closeBrowser, openTab } from "./support/browser.mjs";
 
 // Each is a selector, the property that colors it, and the least contrast that it needs.
 const marks = [
@@ -29,11 +24,7 @@ const marks = [
 const address = "/?a=0.00004&op=divide&b=0.00009";
 
 // This runs in the page. It lays the colors over each other on a canvas, as the browser does.
-async function findFaint(marks) {
-  while (!document.querySelector("#steps")) await new Promise((done) => setTimeout(done, 20));
-  document.querySelector("#close-up [aria-label='Show all']").click();
-  while (!document.querySelector(".gap-mark")) await new Promise((done) => setTimeout(done, 20));
-
+function findFaint(marks) {
   const pen = new OffscreenCanvas(1, 1).getContext("2d");
   const paint = (color) => {
     pen.fillStyle = color;
@@ -65,80 +56,14 @@ async function findFaint(marks) {
   });
 }
 
-const types = { ".html": "text/html", ".css": "text/css", ".js": "text/javascript" };
-const server = createServer((request, response) => {
-  const path = new URL(request.url, "http://site").pathname;
-  const file = join(process.env.SITE, path === "/" ? "index.html" : path);
-  try {
-    const body = readFileSync(file);
-    response.writeHead(200, { "content-type": types[extname(file)] ?? "text/plain" }).end(body);
-  } catch {
-    response.writeHead(404).end();
-  }
-});
-await once(server.listen(0, "127.0.0.1"), "listening");
-
-const profile = mkdtempSync(join(tmpdir(), "colors-"));
-const flags = ["--headless", "--remote-debugging-pipe", `--user-data-dir=${profile}`];
-if (process.env.STET_NO_BROWSER_SANDBOX) flags.push("--no-sandbox");
-const browser = spawn(process.env.CHROME_PATH ?? "chromium", flags, {
-  stdio: ["ignore", "ignore", "pipe", "pipe", "pipe"],
-  timeout: 120_000,
-});
-
-// Its helpers can outlast it and still write to the profile. They share its standard error, so
-// waiting for that to close waits for them too.
-browser.stderr.resume();
-const stopped = once(browser, "close");
-
-// Chromium's messages are JSON, and each ends with a zero byte. A reply has its call's id, and an
-// event has a method.
-const waiting = new Map();
-let unread = "";
-browser.stdio[4].setEncoding("utf8").on("data", (chunk) => {
-  const messages = (unread + chunk).split("\0");
-  unread = messages.pop();
-  for (const message of messages.map((text) => JSON.parse(text))) {
-    waiting.get(message.id ?? message.method)?.(message);
-  }
-});
-
-function hear(key) {
-  const gone = stopped.then(() => ({ error: { message: "Chromium stopped" } }));
-  return Promise.race([new Promise((heard) => waiting.set(key, heard)), gone]);
-}
-
-let calls = 0;
-async function call(method, params, sessionId) {
-  const id = ++calls;
-  browser.stdio[3].write(`${JSON.stringify({ id, method, params, sessionId })}\0`);
-  const { result, error } = await hear(id);
-  if (error) throw new Error(`${method}: ${error.message}`);
-  return result;
-}
-
 async function faintMarksIn(scheme, forced) {
-  const { targetId } = await call("Target.createTarget", { url: "about:blank" });
-  const { sessionId: tab } = await call("Target.attachToTarget", { targetId, flatten: true });
-  const features = [
+  const tab = await openTab(address, [
     { name: "prefers-color-scheme", value: scheme },
     { name: "forced-colors", value: forced },
-  ];
-  await call("Emulation.setEmulatedMedia", { features }, tab);
-  await call("Page.enable", {}, tab);
-
-  const loaded = hear("Page.loadEventFired");
-  await call("Page.navigate", { url: `http://127.0.0.1:${server.address().port}${address}` }, tab);
-  await loaded;
-
-  const expression = `(${findFaint})(${JSON.stringify(marks)})`;
-  const found = await call(
-    "Runtime.evaluate",
-    { expression, awaitPromise: true, returnByValue: true },
-    tab,
-  );
-  if (found.exceptionDetails) throw new Error(found.result.description);
-  return found.result.value;
+  ]);
+  await tab.run(() => document.querySelector("#close-up [aria-label='Show all']").click());
+  await tab.waitFor(".gap-mark");
+  return tab.run(findFaint, marks);
 }
 
 try {
@@ -151,8 +76,5 @@ try {
     }
   }
 } finally {
-  browser.kill();
-  await stopped;
-  server.close();
-  rmSync(profile, { recursive: true });
+  await closeBrowser();
 }
