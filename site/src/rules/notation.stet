@@ -39,6 +39,7 @@ spec fn spells(digits: Digits, top: Int, bottom: Int) -> Bool {
 pub fn write(number: Ratio) -> Notation {
   claim result.is_negative == (number.top() < 0)
   claim spells(result.digits, number.top().abs(), number.bottom())
+  claim if result.digits is :ending(whole, _) { whole.size > 0 }
 
   lowest = number.abs().in_lowest_terms()
   digits = write_digits(lowest.numerator.magnitude, lowest.denominator)
@@ -48,6 +49,7 @@ pub fn write(number: Ratio) -> Notation {
 fn write_digits(top: Nat, bottom: Nat) -> Digits {
   proved require bottom.value() > 0
   claim spells(result, top.value(), bottom.value())
+  claim if result is :ending(whole, _) { whole.size > 0 }
 
   division = top.div_rem(bottom) else never
   whole = division.quotient.decimal()

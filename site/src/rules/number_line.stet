@@ -177,6 +177,13 @@ pub fn Line.ticks(self) -> List<Float> {
 
 // The band of every number is marked where its gap doubles, on both sides of zero.
 pub fn Line.gap_marks(self) -> List<Float> {
+  claim result.is_empty() == (@count() <= 255 or self != everything(@format))
+  claim if not result.is_empty() and gaps.last_doublings(@format) returns positive {
+    every float: Float {
+      result.has(float) == positive.has(Float { ..float, is_negative: false })
+    }
+  }
+
   if not @is_crowded() or self != everything(@format) { return [] }
   positive = gaps.last_doublings(@format)
   positive.map(mark => Float { ..mark, is_negative: true }) + positive

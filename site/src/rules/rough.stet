@@ -3,6 +3,8 @@ import big { Nat }
 import ./notation
 import ./ratio { Ratio }
 
+part proofs/rough
+
 const longest_brief_number = 11
 
 // Writes a short number exactly, and says that a long one is approximate.
@@ -11,11 +13,22 @@ pub fn brief(number: Ratio) -> Text {
   if exact.char_count() <= longest_brief_number { exact } else { "about {three_digits(number)}" }
 }
 
+// Whether the size of `top / bottom` is at least ten to this power.
+pub spec fn reaches(top: Int, bottom: Int, tens: Int) -> Bool {
+  top.abs() * big.power(10, max(-tens, 0)) >= bottom * big.power(10, max(tens, 0))
+}
+
 // Returns the power of ten of the number's first digit.
 pub fn magnitude(number: Ratio) -> Int {
+  claim if number.top() != 0 {
+    reaches(number.top(), number.bottom(), result)
+      and not reaches(number.top(), number.bottom(), result + 1)
+  }
+
   if number.is_zero() { return 0 }
 
   guess = number.numerator.magnitude.decimal().size - number.denominator.decimal().size
+  proof lengths_give_size(number.top().abs(), number.bottom(), guess)
   if number.abs().is_below(Ratio.whole(1).scaled(10, guess)) { guess - 1 } else { guess }
 }
 

@@ -36,7 +36,25 @@ pub fn Rounding.overflowed(self) -> Bool { @stored.is_infinite() }
 pub fn Rounding.underflowed(self) -> Bool { @stored.is_zero() and not @exact.is_zero() }
 
 // Whether the number is just halfway between two finite ones. Halfway to infinity is an overflow.
-pub fn Rounding.is_tie(self) -> Bool { @place == :halfway and @outer().is_finite() }
+pub fn Rounding.is_tie(self) -> Bool {
+  claim result == any low: Float {
+    low.format == @inner.format and is_halfway_after(low, @reach(), @exact.bottom())
+  }
+
+  // The page goes on to say this of the computer's answer.
+  claim if result {
+    @stored.is_finite() and @stored.is_even() and (@stored == @inner or @stored == @inner.next())
+  }
+
+  proof only_inner_can_tie(@inner, @place, @reach(), @exact.bottom())
+  @place == :halfway and @outer().is_finite()
+}
+
+spec fn is_halfway_after(low: Float, top: Int, bottom: Int) -> Bool {
+  low.is_finite()
+    and low.next().is_finite()
+    and 2 * top == (low.size() + low.next().size()) * bottom
+}
 
 // To keep to whole numbers, the claims measure in units, multiplied by the exact denominator.
 spec fn position(exact: Ratio, format: Format) -> Int {

@@ -132,3 +132,27 @@ proof fn nearest_with_sign(stored: Float, exact: Ratio) {
     beats_with_sign(stored, other, exact)
   }
 }
+
+proof fn only_inner_can_tie(inner: Float, place: Place, top: Int, bottom: Int) {
+  require bottom > 0, is_placed(top, bottom, inner, place)
+  claim is_halfway_after(inner, top, bottom) == (place == :halfway and inner.next().is_finite())
+  claim every low: Float {
+    if low.format == inner.format and is_halfway_after(low, top, bottom) {
+      is_halfway_after(inner, top, bottom)
+    }
+  } by {
+    if low.format == inner.format and is_halfway_after(low, top, bottom) {
+      tie_is_after_inner(inner, place, low, top, bottom)
+    }
+  }
+}
+
+proof fn tie_is_after_inner(inner: Float, place: Place, low: Float, top: Int, bottom: Int) {
+  require bottom > 0, is_placed(top, bottom, inner, place)
+  require low.format == inner.format, is_halfway_after(low, top, bottom)
+  claim low.scale == inner.scale and low.fraction == inner.fraction
+
+  sizes_grow(low, low.next())
+  sizes_grow(low.next(), inner)
+  sizes_grow(inner.next(), low)
+}
