@@ -18,6 +18,5 @@ proof fn lengths_give_size(top: Int, bottom: Int, guess: Int) {
   length_gives_size(bottom)
   big.exponents_add(10, above - 1, max(1 - guess, 0))
   big.exponents_add(10, below, max(guess - 1, 0))
-  big.exponents_add(10, above, max(-guess - 1, 0))
   big.exponents_add(10, below - 1, max(guess + 1, 0))
 }
