@@ -148,6 +148,14 @@ test "there's no mark on a right answer, or on one that can't be compared" {
   }
 }
 
+test "thousands of added zeros are set small, and fit on a small phone" {
+  set_time_limit(120s)
+  tab = open_tab("/?a=1e-999&op=multiply&b=1e-999")
+  tab.resize(320, 640)
+  expect headline(tab) == "0.{"0".repeat(1997)}[0]"
+  expect tab.count(css("#answer .long")) == 1 and not tab.overflows_horizontally(css("html"))
+}
+
 test "the mark's tooltip says where it starts" {
   expect open_tab("/").attribute(css("#answer mark"), "title")
     == "Highlighted from the decimal place of the total error's first nonzero digit"

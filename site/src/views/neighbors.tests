@@ -169,6 +169,12 @@ test "an overflow runs off the end of the line, and a division by zero has no li
   expect tab.count(css(".plot")) == 0 and tab.is_visible(css("#no-line"))
 }
 
+test "a large overflow gets no second line, and the figures give its input error" {
+  tab = open_tab("/?a=200&op=multiply&b=3.3")
+  expect tab.count(css(".plot")) == 1
+  expect tab.texts(css("#ledger .input-error dd")) == ["−0.625"]
+}
+
 test "an arrow says 0 just when its error is 0" {
   tab = open_tab("/")
   for (query, input, operation) in [
