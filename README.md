@@ -59,6 +59,8 @@ Where the brief is silent, these were the choices.
 - A minus sign isn't a digit, so it's never marked.
 - Only the band of "Show all" has the marks of rule 8. A second line that's too crowded for its ticks
   is a plain band.
+- In that caption, a number of more than 16 characters is shortened: a gap to its "about" size, and a
+  mark's place to a power of 2.
 
 ## What's proved
 
@@ -95,13 +97,22 @@ in site/src/rules, and they stop at the values that the views are given.
   answer, or the computer's is infinite or NaN, the total has no figure. If the stored numbers have
   no exact result, neither of the two errors has one. (errors.stet)
 - **The verdict.** An answer is judged exactly right just when it is. A wrong, finite one is judged
-  the nearest just when the true answer would be stored as the same value. Marking the wrong digits
-  loses none of them, but where the mark starts is only tested. (verdict.stet)
+  the nearest just when the true answer would be stored as the same value. (verdict.stet)
+- **The mark.** A finite answer that has a true one to compare is marked just when the two differ,
+  and no other answer is. The mark starts at the place of the total error's first nonzero digit, or
+  covers every digit if that place is further left. With any added zeros, the sign and the digits are
+  still exactly the stored value, and zeros only go as far as the first marked place. (mark.stet)
+- **The tie.** A result is called a tie just when it's halfway between two finite neighbors, and the
+  answer is then the even one of the two. (rounding.stet)
 - **The ticks.** A stretch that holds up to 255 storable numbers has one tick for each, in order, and
   no others. A longer one has just its first and last. The close-up is never that long until it's
   zoomed out, and at any zoom it holds the exact result's finite neighbors, or the result itself if
   that's storable. A number is in view just when it lies in the stretch. A finite answer in the
   stretch is among the lettered ticks, with its own bits. (number_line.stet)
+- **The gaps.** A line has the marks of rule 8 just when it holds every number and more than 255 of
+  them. The gap doubles at each mark, on both sides of zero. If it doubles anywhere else, there are
+  four marks on each side, all farther out. The smallest and the largest gap are the true ones.
+  (gaps.stet, number_line.stet)
 - **The other sizes.** Each starts again from the numbers as they were typed, with their signs and
   the same operation, and follows the same rules. (calculation.stet)
 - **The written digits.** The sign and the groups of digits that are written for a number are worth
@@ -121,8 +132,10 @@ Besides what's named above:
 - The positions on the number line, and which other ticks get a letter.
 - Everything that's drawn, and that the page doesn't panic. Page tests read back the figures and the
   words beside them, and check on generated calculations that the figures shown add up. In Chromium
-  they measure the arrows and the line over repeating digits. test/colors.mjs checks that that line,
-  the mark and the parts of the number line stand out, in light, dark and high-contrast colors.
+  they measure the arrows, the band's marks and the line over repeating digits, and check rule 9 at
+  several widths. test/colors.mjs checks that that line, the mark and the parts of the number line
+  stand out, in light, dark and high-contrast colors. test/print.mjs prints the opening page to a
+  PDF with backgrounds off, and finds its ticks, arrows and blue stretch there.
 
 ## The code
 
