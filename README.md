@@ -2,10 +2,11 @@
 
 A calculator for beginners that shows why a tenth plus two tenths isn't quite three tenths.
 
-Type two decimals, pick an operation, and choose how many bits go to the scale and to the
-precision, or start from one of the examples. The page then shows:
+Type two decimals, pick an operation and how many times to do it, and choose how many bits go to the
+scale and to the precision, or start from one of the examples. The page then shows:
 
 - the computer's answer under the true one, marked from the place where its error starts;
+- if the operation is repeated, a chart of the error at every step, and a way to choose any step;
 - a number line of the storable numbers nearby, with one arrow for the error that the inputs brought
   and one for the error that the operation added. It zooms out as far as every storable number;
 - for each input and for the result, the doubling that gives its digits, the rounding decision, its
@@ -33,9 +34,9 @@ no server. These commands need Node 22.15 or later, and some tests need Chromium
    minus the true answer. The operation's error is the computer's answer minus that exact result.
 5. **The mark starts at the decimal place of the total error's first nonzero digit,** and runs to the
    answer's end. An answer that ends before that place gets zeros out to it, with the last one marked,
-   as in 100.[0], but only at the top of the page. If that place is left of the answer's first digit,
-   every digit is marked. An exactly right answer has no mark, and nor has an infinity, a NaN or an
-   answer with no true one to compare.
+   as in 100.[0], but only at the top of the page and in the list of steps. If that place is left of
+   the answer's first digit, every digit is marked. An exactly right answer has no mark, and nor has
+   an infinity, a NaN or an answer with no true one to compare.
 6. **A fraction in the rows under the line is followed by its "about" size.**
 7. **A tie is named beside the line,** just when the exact result is halfway between two finite
    storable numbers.
@@ -45,6 +46,26 @@ no server. These commands need Node 22.15 or later, and some tests need Chromium
 9. **From 320 pixels up,** every label on the line stays inside its figure, and boxes that are side by
    side are level.
 10. **A printed page keeps the line's ticks, arrows and blue stretch,** even with backgrounds off.
+11. **Times is a whole number from 1 to 1,000.** For × and ÷, Times multiplied by the digits in the
+    second number, as the page would write it out, is 5,000 at most. Any other Times is refused, with
+    the most allowed. An address without one means 1.
+12. **Each step starts from exactly what the step before stored,** applies the operation to that and
+    the stored second number, and rounds. Its answer never depends on how many steps follow. The true
+    answer takes the same steps with the typed numbers, and is never rounded.
+13. **The results are all for the chosen step,** and the top of the page says which it is. Setting
+    Times chooses the last, and so does an address whose step isn't in the run. Rule 4 holds at every
+    step, so from step 2 on the input error includes what earlier steps left. Each of the five sizes
+    makes its own run from the typed numbers.
+14. **The verdict says that everything fits** only if no input, and no step so far, was rounded.
+    Otherwise an exactly right answer says that there was rounding on the way.
+15. **When Times is over 1, a step's overflow, underflow to zero, division by zero or NaN is named
+    once,** with the first step at which it happened, at that step and every later one. So is the
+    first *stuck* step, whose exact result differs from the number that it started from but rounds
+    back to it. An infinity or a NaN never appears without its cause being named.
+16. **When Times is over 1, a chart shows the total error at every step** that has a figure for it,
+    and its caption says why any other has no point. Up to ten steps are listed, with the chosen one
+    among them. Any step can be chosen by pointer or by keyboard, without the page jumping. All of
+    this fits from 320 pixels up, and prints with backgrounds off.
 
 One limit: **a large overflow gets no second line.** For 200 × 3.3, the true answer and the exact
 product are both off the end of the line, so only the figures under it give the input error.
