@@ -2,6 +2,7 @@ import calls { CallError }
 import ./rules/calculation { Calculation, Stage }
 import ./rules/float { Format, PrecisionBits, ScaleBits }
 import ./rules/operation { Operation }
+import ./rules/run { Run }
 import ./rules/typed
 import ./views/answer { Answer }
 import ./views/bit_controls { BitControls }
@@ -23,7 +24,7 @@ view Calculator(
   // This is kept here so that it lasts while a number is being retyped.
   var stage = Stage.first
   live format = Format { scale_bits: @scale, precision_bits: @precision }
-  live done = try_calculate(@a, @op, @b, @format)
+  live run = try_run(@a, @op, @b, @format)
 
   <title>"What the Computer Stores"</title>
   <main>
@@ -40,17 +41,23 @@ view Calculator(
       <BitControls scale={edit @scale} precision={edit @precision}/>
     </div>
     <div class="results">
-      if @done is some(done) {
-        <Answer done={done}/>
-        <Breakdown done={done}/>
-        <Storing done={done} stage={edit @stage}/>
-        <Sizes done={done}/>
-        <FinePrint/>
+      if @run is some(run) {
+        <Results run={run} step={run.times()} stage={edit @stage}/>
       } else {
         <p class="empty">"The answer appears here once both boxes hold a number."</p>
       }
     </div>
   </main>
+}
+
+view Results(run: Run, step: Int, edit stage: Stage) {
+  live done = calculation.at_step(run, step)
+
+  <Answer done={@done}/>
+  <Breakdown done={@done}/>
+  <Storing done={@done} stage={edit @stage}/>
+  <Sizes run={run} step={step}/>
+  <FinePrint/>
 }
 
 view Breakdown(done: Calculation) {
@@ -88,8 +95,8 @@ view Lost(error: CallError) at else {
 }
 
 // Returns none if a number is mistyped. Its own box says what's wrong with it.
-fn try_calculate(first: Str, operation: Operation, second: Str, format: Format) -> Calculation? {
-  calculation.calculate(typed.parse(first), operation, typed.parse(second), format) catch _ {
+fn try_run(first: Str, operation: Operation, second: Str, format: Format) -> Run? {
+  Run(typed.parse(first), operation, typed.parse(second), format, 1) catch _ {
     return none
   }
 }

@@ -1,9 +1,9 @@
-// A whole calculation, from the typed numbers to the stored result, with its errors told apart.
+// One step of a run, from the typed numbers to the stored result.
 import ./float { Float, Format }
 import ./operation { Operation, Outcome }
 import ./ratio { Ratio }
 import ./rounding { Rounding }
-import ./typed { Typed }
+import ./run { Run }
 
 // The three numbers that the computer has to store.
 pub type Stage = first | second | result
@@ -15,58 +15,32 @@ pub type Calculation {
   pub readonly first: Rounding,
   pub readonly operation: Operation,
   pub readonly second: Rounding,
+  pub readonly step_number: Int,
+  pub readonly start: Float,
   pub readonly true_answer: Ratio?,
   pub readonly outcome: Outcome,
 }
   // Both inputs are rounded by the rules, into the same bits.
   claim @first.is_correct(@first.stored.format) and @second.is_correct(@first.stored.format)
-  // An infinity or a NaN always has one of the causes that `events` names.
-  claim @outcome.stored().is_finite()
-    or @first.overflowed()
-    or @second.overflowed()
-    or @operation.divides_by_zero(@second.stored)
-    or @outcome is :rounded(step) and step.overflowed()
 
-pub fn calculate(first: Typed, operation: Operation, second: Typed, format: Format) -> Calculation {
-  claim result.first.exact == first.value and result.first.is_correct(format)
-  claim result.second.exact == second.value and result.second.is_correct(format)
-  claim result.operation == operation
-  claim result.true_answer == operation.exactly(first.value, second.value)
-  claim result.outcome == operation.perform(result.first.stored, result.second.stored)
+pub fn at_step(run: Run, step: Int) -> Calculation {
+  require run.has_step(step)
+  claim result.first == run.first and result.second == run.second
+  claim result.operation == run.operation and result.step_number == step
+  claim result.start == if step == 1 { run.first.stored } else { run.answer(step - 1) }
+  claim result.true_answer == run.operation.repeated(run.first.exact, run.second.exact, step)
+  claim result.outcome == run.operation.perform(result.start, run.second.stored)
+  claim result.answer() == run.answer(step)
 
-  // A zero is stored with the sign that it was typed with.
-  claim if first.value.top() == 0 { result.first.stored == format.zero(first.has_minus) }
-  claim if second.value.top() == 0 { result.second.stored == format.zero(second.has_minus) }
-
-  left = rounding.round(first.value, format, is_zero_negative: first.has_minus)
-  right = rounding.round(second.value, format, is_zero_negative: second.has_minus)
   Calculation {
-    first: left,
-    operation,
-    second: right,
-    true_answer: operation.exactly(first.value, second.value),
-    outcome: operation.perform(left.stored, right.stored),
+    first: run.first,
+    operation: run.operation,
+    second: run.second,
+    step_number: step,
+    start: run.start(step),
+    true_answer: run.true_answer(step),
+    outcome: run.outcome(step),
   }
-}
-
-pub fn Calculation.redone_in(self, format: Format) -> Calculation {
-  claim is_redone(result.first, @first, format) and is_redone(result.second, @second, format)
-  claim result.operation == @operation
-  claim result.true_answer == @operation.exactly(@first.exact, @second.exact)
-  claim result.outcome == @operation.perform(result.first.stored, result.second.stored)
-
-  calculate(as_typed(@first), @operation, as_typed(@second), format)
-}
-
-// The number that was typed is rounded afresh, and keeps its sign even if it's zero.
-spec fn is_redone(again: Rounding, before: Rounding, format: Format) -> Bool {
-  again.exact == before.exact
-    and again.is_correct(format)
-    and again.stored.is_negative == before.stored.is_negative
-}
-
-fn as_typed(step: Rounding) -> Typed {
-  Typed { value: step.exact, has_minus: step.stored.is_negative }
 }
 
 pub fn Calculation.answer(self) -> Float { @outcome.stored() }

@@ -1,4 +1,4 @@
-import ./helpers { bits, double, tiny, work_out }
+import ./helpers { bits, work_out }
 
 expect work_out("0.1 + 0.2").events() == []
 expect work_out("1 − 1").events() == []
@@ -16,9 +16,3 @@ expect work_out("300 − 300").events() == [:overflow(:first), :overflow(:second
 expect bits(work_out("1 ÷ -0").answer()) == "1 1111 000"
 expect bits(work_out("-200 − 100").answer()) == "1 1111 000"
 expect bits(work_out("1 − 300").answer()) == "1 1111 000"
-
-test "redoing a calculation is the same as typing it in the other size" {
-  sum = each("1 ÷ -0", "-0 − 0", "0.1 + 0.2", "-1e-9 × 300")
-  expect work_out(sum).redone_in(double) == work_out(sum, format: double)
-  expect work_out(sum, format: double).redone_in(tiny) == work_out(sum)
-}

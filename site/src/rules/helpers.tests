@@ -3,6 +3,7 @@ import ./calculation { Calculation }
 import ./float { Float, Format }
 import ./operation { Operation }
 import ./ratio { Ratio }
+import ./run { Run, Times }
 import ./typed { Typed }
 
 pub fn fraction(top: Int, bottom: Int) -> Ratio { quotient(Ratio.whole(top), Ratio.whole(bottom)) }
@@ -30,15 +31,20 @@ pub fn read_shown(text: Str) -> Ratio {
 }
 
 pub const tiny = Format { scale_bits: 4, precision_bits: 3 }
+pub const lesson = Format { scale_bits: 4, precision_bits: 8 }
 pub const double = Format { scale_bits: 11, precision_bits: 52 }
 
 pub fn bits(float: Float) -> Text {
   "{float.sign_bit()} {float.scale_bits()} {float.precision_bits()}"
 }
 
-// Works out a sum that's written as in "0.1 + 0.2".
-pub fn work_out(sum: Str, format: Format = tiny) -> Calculation {
+// Repeats a sum that's written as in "0.1 + 0.2".
+pub fn run_of(sum: Str, times: Times, format: Format = tiny) -> Run {
   [first, symbol, second] = sum.words().list() else panic("the test's sum is misspelled")
   operation = Operation.all.first_where(it => it.symbol == symbol) else panic("no such operation")
-  calculation.calculate(entry(first), operation, entry(second), format)
+  Run(entry(first), operation, entry(second), format, times)
+}
+
+pub fn work_out(sum: Str, times: Times = 1, format: Format = tiny) -> Calculation {
+  calculation.at_step(run_of(sum, times, format: format), times)
 }

@@ -31,6 +31,15 @@ pub fn Operation.exactly(self, left: Ratio, right: Ratio) -> Ratio? {
   }
 }
 
+// Takes this many exact steps at once, since adding one at a time would lengthen the denominator at
+// each. Zeros at the end of a typed number would do the same to its powers, if they were kept.
+pub fn Operation.repeated(self, left: Ratio, right: Ratio, times: Size) -> Ratio? {
+  match self {
+    :add | :subtract => @exactly(left, right.times(Ratio.whole(times)))
+    :multiply | :divide => @exactly(left, right.in_lowest_terms().power(times))
+  }
+}
+
 // When there's no exact number to round, IEEE 754's rules give an infinity or NaN.
 pub type Outcome = rounded(Rounding) | by_rule(Float)
 

@@ -1,5 +1,5 @@
 import ./float { Format }
-import ./helpers { double }
+import ./helpers { double, fraction, number }
 
 const half = Format { scale_bits: 5, precision_bits: 10 }
 
@@ -52,4 +52,29 @@ test "any two halves agree with this machine" (operation: Operation, left: u16, 
   wide = on_this_machine(operation, F64(F32.from_half_bits(left)), F64(F32.from_half_bits(right)))
   ours = operation.perform(from_bits(left, half), from_bits(right, half))
   expect is_same(ours.stored(), from_bits(F32(wide).half_bits(), half))
+}
+
+type FewTimes = Int where 1 <= it <= 30
+
+test "exact steps that are taken at once give what they do one at a time" (
+  operation: Operation,
+  a: i16,
+  b: i16,
+  times: FewTimes,
+) {
+  (left, right) = (fraction(a, 100), fraction(b, 1000))
+  var slowly: Ratio? = left
+  for _ in 0..times {
+    if slowly is some(last) { slowly = operation.exactly(last, right) }
+  }
+
+  match (operation.repeated(left, right, times), slowly) {
+    (some(at_once), some(expected)) => expect at_once.equals(expected)
+    (at_once, expected) => expect at_once is none and expected is none
+  }
+}
+
+test "zeros at the end of a number don't lengthen its powers" {
+  one = number("1.{"0".repeat(1099)}")
+  expect Operation.multiply.repeated(Ratio.whole(3), one, 1000) == Ratio.whole(3)
 }

@@ -61,6 +61,10 @@ pub fn Ratio.divided_by(self, other: Ratio) -> Ratio? {
   @times(Ratio(flipped, other.numerator.magnitude))
 }
 
+pub fn Ratio.power(self, exponent: Size) -> Ratio {
+  Ratio(@numerator.pow(exponent), @denominator.pow(exponent))
+}
+
 // Returns this number times `base` to the power `exponent`, which may be negative.
 pub fn Ratio.scaled(self, base: u64, exponent: Int) -> Ratio {
   require base > 0

@@ -4,6 +4,7 @@ import extra/data_table
 import ../rules/calculation { Calculation }
 import ../rules/errors
 import ../rules/presets { Preset }
+import ../rules/run { Run }
 import ./events
 import ./ledger { Amount }
 import ./numbers { Stored }
@@ -17,8 +18,9 @@ const columns = [
   data_table.column("error", "Total error", sortable: false, has_data: false),
 ]
 
-pub view Sizes(done: Calculation) {
-  live redone = Preset.all.map(size => done.redone_in(size.format()))
+pub view Sizes(run: Run, step: Int) {
+  live runs = Preset.all.map(size => run.redone_in(size.format()))
+  live redone = @runs.map(other => calculation.at_step(other, step))
   live table = data_table.table(Preset.all.map(size => Row { size }), row => row.size.name, columns)
 
   <section id="sizes">

@@ -1,0 +1,102 @@
+// An operation that's done again and again, with the computer's outcome at every step.
+import ./float { Float, Format }
+import ./operation { Operation, Outcome }
+import ./ratio { Ratio }
+import ./rounding { Rounding }
+import ./typed { Typed }
+
+pub const max_times = 1000
+
+pub type Times = Int where 1 <= it <= max_times
+
+// Steps are numbered from 1, as they are on the page.
+pub type Run {
+  pub readonly first: Rounding,
+  pub readonly operation: Operation,
+  pub readonly second: Rounding,
+  outcomes: List<Outcome>,
+}
+  claim 1 <= @outcomes.size <= max_times
+  // Both inputs are rounded by the rules, into the same bits.
+  claim @first.is_correct(@first.stored.format) and @second.is_correct(@first.stored.format)
+  claim are_steps(@outcomes, @first.stored, @operation, @second.stored)
+
+// Each step starts from exactly what the step before stored.
+spec fn are_steps(outcomes: [Outcome], first: Float, operation: Operation, second: Float) -> Bool {
+  every i, outcome in outcomes {
+    outcome == operation.perform(if i == 0 { first } else { outcomes[i - 1].stored() }, second)
+  }
+}
+
+pub fn Run.new(
+  first: Typed,
+  operation: Operation,
+  second: Typed,
+  format: Format,
+  times: Times,
+) -> Run {
+  claim result.first.exact == first.value and result.first.is_correct(format)
+  claim result.second.exact == second.value and result.second.is_correct(format)
+  claim result.operation == operation and result.times() == times
+
+  // A zero is stored with the sign that it was typed with.
+  claim if first.value.top() == 0 { result.first.stored == format.zero(first.has_minus) }
+  claim if second.value.top() == 0 { result.second.stored == format.zero(second.has_minus) }
+
+  left = rounding.round(first.value, format, is_zero_negative: first.has_minus)
+  right = rounding.round(second.value, format, is_zero_negative: second.has_minus)
+  var outcomes = List<Outcome>()
+  for _ in 0..times {
+    outcomes.push(operation.perform(outcomes.last()?.stored() else left.stored, right.stored))
+  }
+
+  Run { first: left, operation, second: right, outcomes }
+}
+
+pub fn Run.redone_in(self, format: Format) -> Run {
+  claim is_redone(result.first, @first, format) and is_redone(result.second, @second, format)
+  claim result.operation == @operation and result.times() == @times()
+
+  Run(as_typed(@first), @operation, as_typed(@second), format, @times())
+}
+
+// The number that was typed is rounded afresh, and keeps its sign even if it's zero.
+spec fn is_redone(again: Rounding, before: Rounding, format: Format) -> Bool {
+  again.exact == before.exact
+    and again.is_correct(format)
+    and again.stored.is_negative == before.stored.is_negative
+}
+
+fn as_typed(step: Rounding) -> Typed {
+  Typed { value: step.exact, has_minus: step.stored.is_negative }
+}
+
+pub fn Run.times(self) -> Times { @outcomes.size }
+pub fn Run.has_step(self, step: Int) -> Bool { 1 <= step <= @times() }
+
+pub fn Run.outcome(self, step: Int) -> read Outcome {
+  require @has_step(step)
+
+  @outcomes[step - 1]
+}
+
+pub fn Run.answer(self, step: Int) -> Float {
+  require @has_step(step)
+
+  @outcome(step).stored()
+}
+
+// The number that a step starts from.
+pub fn Run.start(self, step: Int) -> Float {
+  require @has_step(step)
+  claim @outcome(step) == @operation.perform(result, @second.stored)
+
+  if step == 1 { @first.stored } else { @answer(step - 1) }
+}
+
+// There's none if the divisor was typed as zero.
+pub fn Run.true_answer(self, step: Int) -> Ratio? {
+  require @has_step(step)
+
+  @operation.repeated(@first.exact, @second.exact, step)
+}
