@@ -53,7 +53,7 @@ view Calculator(
 view Results(run: Run, step: Int, edit stage: Stage) {
   live done = calculation.at_step(run, step)
 
-  <Answer done={@done}/>
+  <Answer run={run} done={@done}/>
   <Breakdown done={@done}/>
   <Storing done={@done} stage={edit @stage}/>
   <Sizes run={run} step={step}/>

@@ -8,8 +8,6 @@ import ./run { Run }
 // The three numbers that the computer has to store.
 pub type Stage = first | second | result
 
-pub type Event = overflow(Stage) | underflow(Stage) | division_by_zero | not_a_number
-
 // There's no true answer if the divisor was typed as zero.
 pub type Calculation {
   pub readonly first: Rounding,
@@ -51,33 +49,5 @@ pub fn Calculation.rounding_at(self, stage: Stage) -> Rounding? {
     :first => @first
     :second => @second
     :result => if @outcome is :rounded(step) { step } else { none }
-  }
-}
-
-pub fn Calculation.events(self) -> List<Event> {
-  // These name each number themselves, so a slip in `rounding_at` can't blame the wrong one.
-  claim result.has(:overflow(:first)) == @first.overflowed()
-  claim result.has(:overflow(:second)) == @second.overflowed()
-  claim result.has(:overflow(:result)) == (@outcome is :rounded(step) and step.overflowed())
-  claim result.has(:underflow(:first)) == @first.underflowed()
-  claim result.has(:underflow(:second)) == @second.underflowed()
-  claim result.has(:underflow(:result)) == (@outcome is :rounded(step) and step.underflowed())
-
-  claim result.has(:division_by_zero) == (@operation == :divide and @second.stored.is_zero())
-  claim result.has(:not_a_number) == @answer().is_nan()
-
-  in_order: List<Event> = [
-    :overflow(:first), :underflow(:first), :overflow(:second), :underflow(:second),
-    :division_by_zero, :not_a_number, :overflow(:result), :underflow(:result),
-  ]
-  in_order.filter(event => @has_event(event))
-}
-
-fn Calculation.has_event(self, event: Event) -> Bool {
-  match event {
-    :overflow(stage) => @rounding_at(stage) is some(step) and step.overflowed()
-    :underflow(stage) => @rounding_at(stage) is some(step) and step.underflowed()
-    :division_by_zero => @operation.divides_by_zero(@second.stored)
-    :not_a_number => @answer().is_nan()
   }
 }

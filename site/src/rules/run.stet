@@ -100,3 +100,10 @@ pub fn Run.true_answer(self, step: Int) -> Ratio? {
 
   @operation.repeated(@first.exact, @second.exact, step)
 }
+
+// Whether a step's exact result differs from the number that it started from, but rounds back to it.
+pub fn Run.is_stuck(self, step: Int) -> Bool {
+  require @has_step(step)
+
+  @outcome(step) is :rounded(made) and made.place != :on_inner and made.stored == @start(step)
+}

@@ -3,6 +3,7 @@ import ../rules/calculation { Calculation }
 import ../rules/float { Float }
 import ../rules/mark
 import ../rules/notation
+import ../rules/run { Run }
 import ../rules/verdict { Verdict }
 import ./events { Events }
 import ./numbers { Exact, Stored }
@@ -10,7 +11,7 @@ import ./numbers { Exact, Stored }
 // An answer with more characters than this is set in smaller type.
 const longest_headline = 26
 
-pub view Answer(done: Calculation) {
+pub view Answer(run: Run, done: Calculation) {
   live parts = mark.of_answer(done)?.cut()
   live is_long = @parts is some((plain, marked)) and plain.size + marked.size > longest_headline
     or done.true_answer is some(wanted) and notation.text(wanted).size > longest_headline
@@ -28,7 +29,7 @@ pub view Answer(done: Calculation) {
       <dt>"The computer's"</dt>
       <dd id="stored-answer"><MarkedAnswer answer={done.answer()} parts={@parts}/></dd>
     </dl>
-    <Events done={done}/>
+    <Events run={run} step={done.step_number}/>
     if verdict.judge(done) is some(found) { <Comment found={found}/> }
   </section>
 }

@@ -1,23 +1,35 @@
-// Names each overflow, underflow and division by zero, and says what came of it.
-import ../rules/calculation { Calculation, Event, Stage }
+// Names each overflow, underflow, division by zero and stuck step, and says what came of it.
+import ../rules/calculation { Calculation, Stage }
+import ../rules/naming { Event, Named }
 import ../rules/rough
+import ../rules/run { Run }
 import ./numbers
 
-pub view Events(done: Calculation) {
+pub view Events(run: Run, step: Int) {
   <div id="events" role="status">
-    for i, happening in done.events() key i {
+    for i, named in naming.up_to(run, step) key i {
       <p class="alert warning">
-        <span><strong>{name(happening)}</strong> ". {explain(happening, done)}"</span>
+        <span>
+          <strong>{title(named, run)}</strong>
+          ". {explain(named.event, calculation.at_step(run, named.step))}"
+        </span>
       </p>
     }
   </div>
 }
 
-pub table name(happening: Event) -> Str {
+table name(happening: Event) -> Str {
   :overflow(_)      => "Overflow"
   :underflow(_)     => "Underflow to zero"
   :division_by_zero => "Division by zero"
   :not_a_number     => "Not a number"
+  :stuck            => "Stuck"
+}
+
+pub fn title(named: Named, run: Run) -> Text {
+  is_of_input = named.event is :overflow(:first | :second) | :underflow(:first | :second)
+  if run.times() == 1 or is_of_input { return name(named.event) }
+  "{name(named.event)} {if named.event == :stuck { "from" } else { "at" }} step {named.step}"
 }
 
 pub fn stage_name(stage: Stage, done: Calculation) -> Text {
@@ -28,6 +40,7 @@ pub fn stage_name(stage: Stage, done: Calculation) -> Text {
   }
 }
 
+// `done` is the step at which it first happened.
 fn explain(happening: Event, done: Calculation) -> Text {
   match happening {
     :overflow(stage) => {
@@ -45,9 +58,13 @@ fn explain(happening: Event, done: Calculation) -> Text {
       "The second number {verb} zero, so the computer answers {numbers.stored_text(done.answer())}."
     }
     :not_a_number => {
-      left = numbers.stored_text(done.first.stored)
+      left = numbers.stored_text(done.start)
       right = numbers.stored_text(done.second.stored)
       "{left} {done.operation.symbol} {right} could be anything, so the computer stores a marker, NaN."
+    }
+    :stuck => {
+      "That step's exact {done.operation.result_name} differs from the number that it started from, "
+        + "but rounds back to that number. So the answer will never change again."
     }
   }
 }

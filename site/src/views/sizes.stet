@@ -1,8 +1,9 @@
 // The same calculation in each of the common sizes, to show what more bits buy.
 import fields
 import extra/data_table
-import ../rules/calculation { Calculation }
+import ../rules/calculation
 import ../rules/errors
+import ../rules/naming
 import ../rules/presets { Preset }
 import ../rules/run { Run }
 import ./events
@@ -27,10 +28,9 @@ pub view Sizes(run: Run, step: Int) {
     <h2>"Would more bits help?"</h2>
     <data_table.Table table={@table} label="The same calculation in each size" class="figures">
       view cell(row, field) {
-        other = @redone[Int(row.size)]
         match field {
-          "answer" => <Outcome done={other}/>
-          "error" => <Amount error={errors.split(other).total}/>
+          "answer" => <Outcome run={@runs[Int(row.size)]} step={step}/>
+          "error" => <Amount error={errors.split(@redone[Int(row.size)]).total}/>
           else => {
             <b>{row.size.label}</b> " "
             <small class="muted">"{row.size.format().total_bits()} bits"</small>
@@ -41,9 +41,9 @@ pub view Sizes(run: Run, step: Int) {
   </section>
 }
 
-view Outcome(done: Calculation) {
-  <Stored float={done.answer()}/>
-  for name in Set.of(done.events().map(happening => "{events.name(happening)}")) {
+view Outcome(run: Run, step: Int) {
+  <Stored float={run.answer(step)}/>
+  for name in Set.of(naming.up_to(run, step).map(named => events.title(named, run))) {
     " " <span class="badge warning">{name}</span>
   }
 }
