@@ -2,7 +2,8 @@ import calls { CallError }
 import ./rules/calculation { Calculation, Stage }
 import ./rules/float { Format, PrecisionBits, ScaleBits }
 import ./rules/operation { Operation }
-import ./rules/run { Run }
+import ./rules/run { Run, Times, max_times }
+import ./rules/times
 import ./rules/typed
 import ./views/answer { Answer }
 import ./views/bit_controls { BitControls }
@@ -11,20 +12,24 @@ import ./views/ledger { Ledger }
 import ./views/neighbors { Neighbors }
 import ./views/sizes { Sizes }
 import ./views/storing { Storing }
-import ./views/sum_controls { SumControls }
+import ./views/sum_controls { SumControls, TimesField }
 
-// These five parameters are kept in the address, so a calculation can be shared as a link.
+// These parameters are kept in the address, so a calculation can be shared as a link.
 view Calculator(
   edit a: Text = "0.1",
   edit op: Operation = :add,
   edit b: Text = "0.2",
+  edit times: Text = "1",
+  edit step: Int? = none,
   edit scale: ScaleBits = 4,
   edit precision: PrecisionBits = 8,
 ) at "/" {
   // This is kept here so that it lasts while a number is being retyped.
   var stage = Stage.first
   live format = Format { scale_bits: @scale, precision_bits: @precision }
-  live run = try_run(@a, @op, @b, @format)
+  live most_times = most_times_for(@op, @b)
+  live count = times.parse(@times, @most_times)
+  live run = try_run(@a, @op, @b, @format, @count)
 
   <title>"What the Computer Stores"</title>
   <main>
@@ -37,12 +42,21 @@ view Calculator(
       <Examples/>
     </header>
     <div class="controls">
-      <SumControls first={edit @a} operation={edit @op} second={edit @b}/>
+      <SumControls first={edit @a} operation={edit @op} second={edit @b}>
+        <TimesField
+          text={edit @times}
+          most={@most_times}
+          is_refused={@count is none}
+          on.set={@step = none}
+        />
+      </SumControls>
       <BitControls scale={edit @scale} precision={edit @precision}/>
     </div>
     <div class="results">
       if @run is some(run) {
-        <Results run={run} step={run.times()} stage={edit @stage}/>
+        <Results run={run} step={run.step_or_last(@step)} stage={edit @stage}/>
+      } else if @count is none {
+        <p class="empty">"The answer appears here once Times holds a number that's allowed."</p>
       } else {
         <p class="empty">"The answer appears here once both boxes hold a number."</p>
       }
@@ -95,8 +109,11 @@ view Lost(error: CallError) at else {
 }
 
 // Returns none if a number is mistyped. Its own box says what's wrong with it.
-fn try_run(first: Str, operation: Operation, second: Str, format: Format) -> Run? {
-  Run(typed.parse(first), operation, typed.parse(second), format, 1) catch _ {
-    return none
-  }
+fn try_run(first: Str, operation: Operation, second: Str, format: Format, count: Times?) -> Run? {
+  Run(typed.parse(first), operation, typed.parse(second), format, try count) catch _ { return none }
+}
+
+// A mistyped second number has no digits to count.
+fn most_times_for(operation: Operation, second: Str) -> Times {
+  times.most_allowed(operation, typed.parse(second).value) catch _ { max_times }
 }

@@ -190,3 +190,28 @@ test "clicking and typing at random never breaks the page" {
   set_time_limit(120s)
   open_tab("/").run_random_steps(120)
 }
+
+test "the address holds Times and the step, and setting Times chooses the last" {
+  tab = open_tab("/?a=0&b=0.1&times=10&step=3")
+  expect tab.texts(css("#which-step")) == ["Step 3 of 10"]
+  tab.click("Byte")
+  expect tab.texts(css("#which-step")) == ["Step 3 of 10"]
+  tab.type("Times", "12")
+  expect tab.texts(css("#which-step")) == ["Step 12 of 12"]
+  tab.reload()
+  expect tab.texts(css("#which-step")) == ["Step 12 of 12"]
+}
+
+test "a step that isn't in the run means the last" {
+  step = each("0", "-1", "11", "2.5", "x", "", "99999999999999999999")
+  expect open_tab("/?times=10&step={step}").texts(css("#which-step")) == ["Step 10 of 10"]
+}
+
+test "the line and the result's working are for the chosen step" {
+  tab = open_tab("/?a=0&b=0.1&times=10&step=3")
+  expect tab.texts(css("#close-up td .chosen")) == ["0.30078125"] and tab.count(css("#tie")) == 1
+  tab.click("sum")
+  expect tab.texts(css("#worth .exact")) == ["0.30078125", "+0.00048828125"]
+  tab.click("first number")
+  expect tab.texts(css("#worth .exact")) == ["0", "0"]
+}

@@ -74,6 +74,10 @@ fn as_typed(step: Rounding) -> Typed {
 pub fn Run.times(self) -> Times { @outcomes.size }
 pub fn Run.has_step(self, step: Int) -> Bool { 1 <= step <= @times() }
 
+pub fn Run.step_or_last(self, asked: Int?) -> Int {
+  if asked is some(step) and @has_step(step) { step } else { @times() }
+}
+
 pub fn Run.outcome(self, step: Int) -> read Outcome {
   require @has_step(step)
 
@@ -101,7 +105,8 @@ pub fn Run.true_answer(self, step: Int) -> Ratio? {
   @operation.repeated(@first.exact, @second.exact, step)
 }
 
-// Whether a step's exact result differs from the number that it started from, but rounds back to it.
+// Whether a step's exact result differs from the number that it started from, but rounds back to
+// it.
 pub fn Run.is_stuck(self, step: Int) -> Bool {
   require @has_step(step)
 

@@ -17,6 +17,11 @@ pub view Answer(run: Run, done: Calculation) {
     or done.true_answer is some(wanted) and notation.text(wanted).size > longest_headline
 
   <section id="answer" aria-label="The answer">
+    if run.times() > 1 {
+      <h2 id="which-step">
+        "Step {done.step_number.with_commas()} of {run.times().with_commas()}"
+      </h2>
+    }
     <dl class.long={@is_long}>
       <dt>"The true answer"</dt>
       <dd id="true-answer">

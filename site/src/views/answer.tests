@@ -197,3 +197,48 @@ test "an answer is marked just when it's wrong, from its error's place, and keep
     expect error.is_below(unit.scaled(10, 1)) or before is "" | "−"
   }
 }
+
+test "the top of the page has the chosen step's answers, and names what has happened so far" {
+  tab = open_tab("/")
+  expect tab.count(css("#which-step")) == 0
+  for (query, wanted, answer, named) in [
+    ("a=0&b=0.1&times=10", "1", "0.99[8046875]", ""),
+    ("a=0&b=0.1&times=10&step=3", "0.3", "0.300[78125]", ""),
+    ("a=0&b=0.1&times=1000", "100", "[64]", "Stuck from step 553"),
+    ("a=0&b=0.1&times=1000&step=552", "55.2", "6[4]", ""),
+    ("a=16777216&b=1&scale=8&precision=23&times=5", "16777221", "1677721[6]", "Stuck from step 1"),
+    ("a=16777216&b=1&scale=8&precision=23&times=1", "16777217", "1677721[6]", ""),
+    ("a=1&op=multiply&b=2&times=10", "1024", "∞", "Overflow at step 8"),
+    ("a=1&op=multiply&b=2&times=10&step=7", "128", "128", ""),
+    (
+      "a=1&op=divide&b=2&times=20",
+      "0.00000095367431640625",
+      "0.000000[0]",
+      "Underflow to zero at step 15",
+    ),
+    ("a=1&op=divide&b=0&times=3", "", "∞", "Division by zero at step 1"),
+    ("a=1&op=divide&b=3&times=2", "0.(1)", "0.1110[83984375]", ""),
+    ("a=100&op=multiply&b=1.05&times=3", "115.7625", "115.7[5]", ""),
+    ("a=300&op=multiply&b=0&times=2", "0", "NaN", "Overflow, Not a number at step 1"),
+  ] {
+    tab.visit("/?{query}")
+    expect tab.texts(css("#true-answer .exact")).join("") == wanted and headline(tab) == answer
+    expect tab.texts(css("#events strong")).join(", ") == named
+  }
+}
+
+test "an event is explained by the step at which it first happened" {
+  tab = open_tab("/?a=1&op=divide&b=-0&times=2")
+  expect headline(tab) == "∞"
+  expect tab.texts(css("#events p"))
+    == ["Division by zero at step 1. The second number is zero, so the computer answers −∞."]
+
+  tab.visit("/?a=0&op=divide&b=0&times=2")
+  expect tab.texts(css("#events p"))[1].starts_with("Not a number at step 1. 0 ÷ 0 could be")
+
+  tab.visit("/?a=16&b=1&precision=3&times=2")
+  expect tab.texts(css("#events p")) == [
+    "Stuck from step 1. That step's exact sum differs from the number that it started from, "
+      + "but rounds back to that number. So the answer will never change again.",
+  ]
+}

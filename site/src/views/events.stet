@@ -29,7 +29,7 @@ table name(happening: Event) -> Str {
 pub fn title(named: Named, run: Run) -> Text {
   is_of_input = named.event is :overflow(:first | :second) | :underflow(:first | :second)
   if run.times() == 1 or is_of_input { return name(named.event) }
-  "{name(named.event)} {if named.event == :stuck { "from" } else { "at" }} step {named.step}"
+  "{name(named.event)} {if named.event == :stuck { "from" } else { "at" }} step {named.step.with_commas()}"
 }
 
 pub fn stage_name(stage: Stage, done: Calculation) -> Text {

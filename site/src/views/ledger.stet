@@ -6,6 +6,14 @@ import ./numbers { Exact, Stored }
 pub view Ledger(done: Calculation) {
   live found = errors.split(done)
   name = done.operation.result_name
+  (input_note, exact_note) = if done.step_number == 1 {
+    ("from rounding those two numbers", "of the numbers as they're stored")
+  } else {
+    (
+      "from rounding those two numbers, and includes what earlier steps left",
+      "of the answer before and the stored second number",
+    )
+  }
 
   <dl id="ledger">
     <Row title="True answer" note="of the numbers as you typed them">
@@ -15,12 +23,12 @@ pub view Ledger(done: Calculation) {
         "There is none"
       }
     </Row>
-    <Row title="Input error" note="from rounding those two numbers" class="error input-error">
+    <Row title="Input error" note={input_note} class="error input-error">
       <Amount error={@found.input}/>
     </Row>
-    <Row title="Exact {name}" note="of the numbers as they're stored">
+    <Row title="Exact {name}" note={exact_note}>
       <div class="sum">
-        <Stored float={done.first.stored}/>
+        <Stored float={done.start}/>
         " {done.operation.symbol} "
         <Stored float={done.second.stored}/>
         if done.outcome is :rounded(_) { " =" }

@@ -66,3 +66,33 @@ test "each figure is beside its own name" {
     "Total error the two errors together −0.7",
   ]
 }
+
+test "a later step starts from the answer before, and its input error includes what that left" {
+  tab = open_tab("/?a=0&b=0.1&times=10")
+  expect tab.texts(css("#ledger > div")) == [
+    "True answer of the numbers as you typed them 1",
+    "Input error from rounding those two numbers, and includes what earlier steps left "
+      + "−0.00146484375",
+    "Exact sum of the answer before and the stored second number "
+      + "0.8984375 + 0.10009765625 = 0.99853515625",
+    "Operation's error from rounding that sum −0.00048828125",
+    "Computer's answer as it's stored 0.998046875",
+    "Total error the two errors together −0.001953125",
+  ]
+
+  for step in [1, 2] {
+    tab.visit("/?a=0&b=0.1&times=10&step={step}")
+    expect tab.has_text(css("#ledger .input-error"), "earlier steps") == (step == 2)
+  }
+}
+
+test "the operation's error is the chosen step's rounding alone" {
+  (query, expected) = each(
+    ("a=0&b=0.1&times=1000", ["−35.89990234375", "−0.10009765625", "−36"]),
+    ("a=16777216&b=1&times=5&scale=8&precision=23", ["−4", "−1", "−5"]),
+    ("a=100&op=multiply&b=1.05&times=3", ["+0.0861328125", "−0.0986328125", "−0.0125"]),
+    ("a=1&op=divide&b=2&times=20", ["−0.00000095367431640625", "0", "−0.00000095367431640625"]),
+  )
+  expect open_tab("/?{query}").texts(css("#ledger :is(.error, .total) .exact")).join(" ")
+    == expected.join(" ")
+}

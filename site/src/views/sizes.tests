@@ -46,3 +46,30 @@ test "a size names every kind of event that it has" {
   expect tab.texts(css("#sizes tbody tr"))[3]
     == "Float 32 bits ∞ Underflow to zero Division by zero Infinite"
 }
+
+test "each size makes its own run, as far as the chosen step" {
+  tab = open_tab("/?a=0&b=0.1&times=10")
+  answers = css("#sizes tbody tr > :nth-child(2) .exact")
+  expect tab.texts(answers) == [
+    "1.125", "0.998046875", "1", "1.00000011920928955078125",
+    "0.99999999999999988897769753748434595763683319091796875",
+  ]
+  expect tab.texts(css("#sizes tbody tr"))[0] == "Byte 8 bits 1.125 +0.125"
+  tab.visit("/?a=0&b=0.1&times=10&step=3")
+  expect tab.texts(answers)[..3] == ["0.3125", "0.30078125", "0.2998046875"]
+}
+
+test "each size names the events of its own run, from their first step on" {
+  tab = open_tab("/?a=1&op=multiply&b=2&times=10")
+  expect tab.texts(css("#sizes tbody tr")) == [
+    "Byte 8 bits ∞ Overflow at step 8 Infinite",
+    "Lesson 13 bits ∞ Overflow at step 8 Infinite",
+    "Half 16 bits 1024 0",
+    "Float 32 bits 1024 0",
+    "Double 64 bits 1024 0",
+  ]
+  tab.visit("/?a=1&op=multiply&b=2&times=10&step=7")
+  expect tab.count(css("#sizes .badge")) == 0
+  tab.visit("/?a=0&b=1&times=600")
+  expect tab.texts(css("#sizes .badge")) == ["Stuck from step 17", "Overflow at step 256"]
+}
