@@ -3,8 +3,8 @@ input { height: 2.75rem; font: 500 1.35rem var(--font-digits); }
 .segmented { display: flex; width: 100%; margin-top: 0.3rem; }
 .segmented button { flex: 1; height: 2.3rem; font-size: 1.35rem; }
 .advice { margin: 0; color: var(--destructive); font-size: 0.875rem; }
-.times-field label { grid-template-columns: max-content minmax(0, 1fr); align-items: center; column-gap: 0.75rem; }
-.times-field input { height: 2.3rem; font-size: 1.1rem; }
+.times-field label { display: flex; align-items: center; gap: 0.75rem; }
+.times-field input { flex: 1; min-width: 0; height: 2.3rem; font-size: 1.1rem; }
 
 /* On a phone the two numbers share a row, so that the answer is on the first screen. */
 @media (max-width: 40rem) {
