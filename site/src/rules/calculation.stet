@@ -17,6 +17,7 @@ pub type Calculation {
   pub readonly start: Float,
   pub readonly true_answer: Ratio?,
   pub readonly outcome: Outcome,
+  pub readonly all_fit: Bool,
 }
   // Both inputs are rounded by the rules, into the same bits.
   claim @first.is_correct(@first.stored.format) and @second.is_correct(@first.stored.format)
@@ -28,7 +29,7 @@ pub fn at_step(run: Run, step: Int) -> Calculation {
   claim result.start == if step == 1 { run.first.stored } else { run.answer(step - 1) }
   claim result.true_answer == run.operation.repeated(run.first.exact, run.second.exact, step)
   claim result.outcome == run.operation.perform(result.start, run.second.stored)
-  claim result.answer() == run.answer(step)
+  claim result.answer() == run.answer(step) and result.all_fit == run.all_fit(step)
 
   Calculation {
     first: run.first,
@@ -38,6 +39,7 @@ pub fn at_step(run: Run, step: Int) -> Calculation {
     start: run.start(step),
     true_answer: run.true_answer(step),
     outcome: run.outcome(step),
+    all_fit: run.all_fit(step),
   }
 }
 

@@ -112,3 +112,12 @@ pub fn Run.is_stuck(self, step: Int) -> Bool {
 
   @outcome(step) is :rounded(made) and made.place != :on_inner and made.stored == @start(step)
 }
+
+// Whether both inputs, and every result as far as this step, were stored without rounding.
+pub fn Run.all_fit(self, last: Int) -> Bool {
+  require @has_step(last)
+
+  @first.place == :on_inner
+    and @second.place == :on_inner
+    and @outcomes[..last].all(outcome => outcome is :rounded(made) and made.place == :on_inner)
+}

@@ -3,8 +3,8 @@ import ./calculation { Calculation }
 import ./float { Float }
 import ./rounding
 
-// An answer is lucky if it's right although an input wasn't. One that's missed comes with what the
-// true answer would have been stored as.
+// An answer is lucky if it's right although an input or a step was rounded. One that's missed comes
+// with what the true answer would have been stored as.
 pub type Verdict = right | lucky | nearest | missed(Float)
 
 // Returns none unless both answers are ordinary numbers.
@@ -16,9 +16,7 @@ pub fn judge(done: Calculation) -> Verdict? {
     (found is :right | :lucky) == done.answer().value().is_worth(wanted.top(), wanted.bottom())
   }
 
-  claim if result is some(:right | :lucky) {
-    (result is some(:right)) == (done.first.place == :on_inner and done.second.place == :on_inner)
-  }
+  claim if result is some(:right | :lucky) { (result is some(:right)) == done.all_fit }
 
   claim if done.true_answer is some(wanted) and rounding.round(wanted, done.format()) returns best {
     answer = done.answer().value()
@@ -35,11 +33,7 @@ pub fn judge(done: Calculation) -> Verdict? {
 
   answer = done.answer().value()
   if answer.equals(wanted) {
-    return if done.first.place == :on_inner and done.second.place == :on_inner {
-      :right
-    } else {
-      :lucky
-    }
+    return if done.all_fit { :right } else { :lucky }
   }
 
   best = rounding.round(wanted, done.format()).stored

@@ -35,7 +35,7 @@ pub view Answer(run: Run, done: Calculation) {
       <dd id="stored-answer"><MarkedAnswer answer={done.answer()} parts={@parts}/></dd>
     </dl>
     <Events run={run} step={done.step_number}/>
-    if verdict.judge(done) is some(found) { <Comment found={found}/> }
+    if verdict.judge(done) is some(found) { <Comment found={found} is_repeated={run.times() > 1}/> }
   </section>
 }
 
@@ -55,9 +55,12 @@ view MarkedAnswer(answer: Float, parts: (Text, Text)?) {
   }
 }
 
-view Comment(found: Verdict) {
+view Comment(found: Verdict, is_repeated: Bool) {
   <p id="verdict">
     match found {
+      :right
+        if is_repeated => "Exactly right. Everything fits in these bits: both numbers, and every step so far."
+      :lucky if is_repeated => "Exactly right, although there was rounding on the way."
       :right => "Exactly right. Both numbers and the answer fit in these bits."
       :lucky => "Exactly right, although an input had to be rounded. Its error didn't reach the answer."
       :nearest => "That's not exact, but these bits can't get any nearer."

@@ -242,3 +242,22 @@ test "an event is explained by the step at which it first happened" {
       + "but rounds back to that number. So the answer will never change again.",
   ]
 }
+
+test "the verdict says that everything fits only if nothing so far was rounded" {
+  fits = "Exactly right. Everything fits in these bits: both numbers, and every step so far."
+  rounded = "Exactly right, although there was rounding on the way."
+  tab = open_tab("/")
+  for (query, answer, expected) in [
+    ("a=0&b=0.25&times=4", "1", fits),
+    ("a=10&b=7&precision=3&times=2", "24", rounded),
+    ("a=0&b=0.1&times=10&step=5", "0.5", rounded),
+    ("a=0&op=multiply&b=0.1&times=2", "0", rounded),
+    // Only the steps after this one are rounded.
+    ("a=3&b=7&precision=3&times=3&step=1", "10", fits),
+    // Only the steps before this one are, from −19 to −20 and from −17 to −16.
+    ("a=-22&b=3&precision=3&times=3", "−13", rounded),
+  ] {
+    tab.visit("/?{query}")
+    expect headline(tab) == answer and tab.texts(css("#verdict")) == [expected]
+  }
+}
