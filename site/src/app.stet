@@ -7,6 +7,7 @@ import ./rules/times
 import ./rules/typed
 import ./views/answer { Answer }
 import ./views/bit_controls { BitControls }
+import ./views/build_up { BuildUp }
 import ./views/examples { Examples }
 import ./views/ledger { Ledger }
 import ./views/neighbors { Neighbors }
@@ -68,6 +69,7 @@ view Results(run: Run, step: Int, edit stage: Stage) {
   live done = calculation.at_step(run, step)
 
   <Answer run={run} done={@done}/>
+  if run.times() > 1 { <BuildUp run={run} step={step}/> }
   <Breakdown done={@done}/>
   <Storing done={@done} stage={edit @stage}/>
   <Sizes run={run} step={step}/>

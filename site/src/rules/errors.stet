@@ -1,5 +1,6 @@
 // Splits the error of a calculation into what the inputs brought and what the operation added.
 import ./calculation { Calculation }
+import ./float { Float }
 import ./ratio { Ratio }
 import ./rounding { Rounding }
 
@@ -87,6 +88,12 @@ pub fn split(done: Calculation) -> Errors {
   (added, total) = (stored.minus(step.exact), stored.minus(wanted))
   proof differences_add_up(wanted, step.exact, stored, input, added, total)
   Errors { input: :exact(input), operation: :exact(added), total: :exact(total) }
+}
+
+// The figure that `split` has for the total, if any, without the work of finding its two parts.
+pub fn total_figure(answer: Float, true_answer: Ratio?) -> Ratio? {
+  if not answer.is_finite() { return none }
+  answer.value().minus(try true_answer)
 }
 
 // The operation had no exact result to round, so there's nothing to measure its own error from.

@@ -1,0 +1,71 @@
+// Lays out the total error of every step. Each position is a percentage, from the left or the top.
+import ./errors
+import ./ratio { Ratio }
+import ./run { Run }
+
+// The step axis is labeled at the first of these intervals that needs no more labels than this.
+const intervals = [1, 2, 5, 10, 20, 50, 100, 200]
+const most_intervals = 5
+
+pub data Total { step: Int, error: Ratio }
+pub data Point { key step: Int, left: F64, top: F64 }
+
+// The chart reaches from zero to the highest error above it, and to the lowest below it.
+pub data Chart { points: List<Point>, zero_top: F64, highest: Ratio?, lowest: Ratio? }
+
+// A step whose total error has no figure is left out.
+fn totals(run: Run) -> List<Total> {
+  var found = List<Total>()
+  for step in 1..=run.times() {
+    if errors.total_figure(run.answer(step), run.true_answer(step)) is some(error) {
+      found.push(Total { step, error })
+    }
+  }
+
+  found
+}
+
+pub fn of_run(run: Run) -> Chart {
+  found = totals(run)
+  sizes = in_proportion(found)
+  var high = 0.0, low = 0.0, highest: Ratio? = none, lowest: Ratio? = none
+  for i, size in sizes {
+    if size > high { (high, highest) = (size, found[i].error) }
+    if size < low { (low, lowest) = (size, found[i].error) }
+  }
+
+  points = List.filled_by(found.size, i => Point {
+    step: found[i].step,
+    left: left_of(found[i].step, run),
+    top: top_of(sizes[i], high, low),
+  })
+
+  Chart { points, zero_top: top_of(0.0, high, low), highest, lowest }
+}
+
+// An error can be far too large or too small for a double, so all of them are first doubled or
+// halved together, until the largest is near 1.
+fn in_proportion(found: [Total]) -> List<F64> {
+  twos = found.filter_map(total => rough_twos(total.error)).max() else 0
+  found.map(total => {
+    Ratio(total.error.numerator.shl(max(-twos, 0)), total.error.denominator.shl(max(twos, 0)))
+      .to_float()
+  })
+}
+
+fn rough_twos(number: Ratio) -> Int? {
+  if number.is_zero() { return none }
+  number.numerator.magnitude.bit_length() - number.denominator.bit_length()
+}
+
+fn top_of(size: F64, high: F64, low: F64) -> F64 {
+  if high == low { 50.0 } else { 100.0 * (high - size) / (high - low) }
+}
+
+pub fn left_of(step: Int, run: Run) -> F64 { 100.0 * F64(step - 1) / F64(max(run.times() - 1, 1)) }
+
+pub fn labeled_steps(run: Run) -> List<Int> {
+  interval = intervals.first_where(it => run.times() <= it * most_intervals)
+    else panic("the last interval suits the longest run")
+  List.filled_by(run.times(), i => i + 1).filter(step => step == 1 or step % interval == 0)
+}

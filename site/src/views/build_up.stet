@@ -1,0 +1,10 @@
+// How the error of a run builds up, from step to step.
+import ../rules/run { Run }
+import ./error_chart { ErrorChart }
+
+pub view BuildUp(run: Run, step: Int) {
+  <section id="build-up">
+    <h2>"How the error builds up"</h2>
+    <ErrorChart run={run} step={step}/>
+  </section>
+}
