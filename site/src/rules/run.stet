@@ -6,6 +6,7 @@ import ./rounding { Rounding }
 import ./typed { Typed }
 
 pub const max_times = 1000
+const most_listed = 10
 
 pub type Times = Int where 1 <= it <= max_times
 
@@ -76,6 +77,15 @@ pub fn Run.has_step(self, step: Int) -> Bool { 1 <= step <= @times() }
 
 pub fn Run.step_or_last(self, asked: Int?) -> Int {
   if asked is some(step) and @has_step(step) { step } else { @times() }
+}
+
+// The steps to list, with the chosen one as near their middle as it can be.
+pub fn Run.steps_around(self, chosen: Int) -> List<Int> {
+  require @has_step(chosen)
+
+  count = min(@times(), most_listed)
+  first = (chosen - count / 2).clamp(1, @times() - count + 1)
+  List.filled_by(count, i => first + i)
 }
 
 pub fn Run.outcome(self, step: Int) -> read Outcome {

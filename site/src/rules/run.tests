@@ -43,3 +43,8 @@ test "a run of doubles agrees with a loop on this machine" (
     expect if answer.is_nan() { ours.is_nan() } else { bits == answer.bits() }
   }
 }
+
+expect run_of("1 + 1", 3).steps_around(each(1, 2, 3)) == [1, 2, 3]
+expect run_of("1 + 1", 30).steps_around(each(1, 6)) == [1, 2, 3, 4, 5, 6, 7, 8, 9, 10]
+expect run_of("1 + 1", 30).steps_around(7) == [2, 3, 4, 5, 6, 7, 8, 9, 10, 11]
+expect run_of("1 + 1", 30).steps_around(30) == [21, 22, 23, 24, 25, 26, 27, 28, 29, 30]

@@ -3,6 +3,7 @@ import ../rules/calculation { Calculation }
 import ../rules/float { Float }
 import ../rules/mark
 import ../rules/notation
+import ../rules/ratio { Ratio }
 import ../rules/run { Run }
 import ../rules/verdict { Verdict }
 import ./events { Events }
@@ -24,13 +25,7 @@ pub view Answer(run: Run, done: Calculation) {
     }
     <dl class.long={@is_long}>
       <dt>"The true answer"</dt>
-      <dd id="true-answer">
-        if done.true_answer is some(wanted) {
-          <Exact number={wanted} has_hint={true}/>
-        } else {
-          "There is none"
-        }
-      </dd>
+      <dd id="true-answer"><TrueAnswer wanted={done.true_answer}/></dd>
       <dt>"The computer's"</dt>
       <dd id="stored-answer"><MarkedAnswer answer={done.answer()} parts={@parts}/></dd>
     </dl>
@@ -39,7 +34,11 @@ pub view Answer(run: Run, done: Calculation) {
   </section>
 }
 
-view MarkedAnswer(answer: Float, parts: (Text, Text)?) {
+pub view TrueAnswer(wanted: Ratio?) {
+  if wanted is some(number) { <Exact number={number} has_hint={true}/> } else { "There is none" }
+}
+
+pub view MarkedAnswer(answer: Float, parts: (Text, Text)?) {
   if parts is some((plain, marked)) {
     <span class="exact">
       {plain}
