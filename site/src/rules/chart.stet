@@ -64,6 +64,10 @@ fn top_of(size: F64, high: F64, low: F64) -> F64 {
 
 pub fn left_of(step: Int, run: Run) -> F64 { 100.0 * F64(step - 1) / F64(max(run.times() - 1, 1)) }
 
+pub fn step_nearest(left: F64, run: Run) -> Int {
+  (1.0 + left / 100.0 * F64(run.times() - 1)).round().to_int_clamped(1, run.times())
+}
+
 pub fn labeled_steps(run: Run) -> List<Int> {
   interval = intervals.first_where(it => run.times() <= it * most_intervals)
     else panic("the last interval suits the longest run")

@@ -15,6 +15,7 @@ figcaption { margin-top: 0.5rem; color: var(--muted-foreground); font-size: 0.8r
 .step-name { text-align: center; }
 
 .area, .step-labels { position: relative; }
+.area { cursor: pointer; }
 svg { display: block; width: 100%; height: 11rem; overflow: visible; }
 
 /* The ends' labels can be long, so they go over and under the points, and not beside them. */

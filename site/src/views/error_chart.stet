@@ -6,7 +6,7 @@ import ../rules/run { Run }
 // With more steps than this, the points are small enough to merge into a line.
 const most_large_points = 40
 
-pub view ErrorChart(run: Run, step: Int) {
+pub view ErrorChart(run: Run, step: Int, children: view(), on.choose: Int) {
   live drawn = chart.of_run(run)
   left = chart.left_of(step, run).round_to(2)
 
@@ -16,7 +16,11 @@ pub view ErrorChart(run: Run, step: Int) {
       <div class="end highest">
         if @drawn.highest is some(error) { "{rough.brief(error)}" }
       </div>
-      <div class="area">
+      <div
+        class="area"
+        role="presentation"
+        on.click={on.choose(chart.step_nearest(100.0 * event.x / event.width, run))}
+      >
         <span class="zero-label" style.top="{@drawn.zero_top.round_to(2)}%">"0"</span>
         <svg>
           <Points drawn={@drawn} radius={if run.times() <= most_large_points { 3.5 } else { 1.5 }}/>
@@ -38,6 +42,7 @@ pub view ErrorChart(run: Run, step: Int) {
       </div>
       <b class="step-name">"Step"</b>
     </div>
+    children()
     <figcaption>
       "Above the line at zero the computer's answer is too high, and below it too low. "
       "The upright line is at the chosen step."

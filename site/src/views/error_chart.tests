@@ -24,7 +24,7 @@ test "ten tenths are above zero to step 4, on it at step 5, and then below it" {
   expect middles(tab, ".picked-point") == [points[2]]
   expect middles(tab, ".picked-line")[0].0 == points[2].0
 
-  expect tab.texts(css("#chart b")) == ["Total error", "Step"]
+  expect tab.texts(css("#chart .graph b")) == ["Total error", "Step"]
   expect tab.texts(css("#chart .end")) == ["0.00078125", "about −1.95 × 10⁻³"]
   expect tab.texts(css(".step-labels span")) == ["1", "2", "4", "6", "8", "10"]
   expect middles(tab, ".step-labels span")[2].0 == points[3].0
@@ -65,7 +65,7 @@ test "the chart's labels are inside its figure and apart, from 320 pixels up" {
   for width in [320, 641, 961] {
     tab.resize(width, 640)
     figure = tab.bounding_box(css("#chart"))
-    labels = tab.bounding_boxes(css("#chart :is(b, span, .end)"))
+    labels = tab.bounding_boxes(css("#chart :is(b, span, .end, input, button)"))
     for box in labels {
       expect figure.x < box.x and box.x + box.width < figure.x + figure.width
       expect labels.count(other => other.overlaps(box)) == 1
