@@ -10,7 +10,7 @@ data Row { step: Int }
 Row is fields.Fields
 
 const columns = [
-  data_table.column("step", "Step", sortable: false),
+  data_table.column("number", "Step", sortable: false, has_data: false),
   data_table.column("true", "True answer", sortable: false, has_data: false),
   data_table.column("stored", "Computer's answer", sortable: false, has_data: false),
 ]
@@ -20,13 +20,18 @@ pub view StepList(run: Run, step: Int) {
   live table = data_table.table(@rows, row => "{row.step}", columns)
 
   <div id="step-list">
-    <data_table.Table table={@table} label="The steps around the chosen one" class="figures">
+    <data_table.Table
+      table={@table}
+      label="The steps around the chosen one"
+      class="figures"
+      cards={false}
+    >
       view cell(row, field) {
         match field {
           "true" => <TrueAnswer wanted={run.true_answer(row.step)}/>
           "stored" => <StoredAnswer run={run} step={row.step}/>
           else => <b aria-current={if row.step == step { "step" }}>
-            "Step {row.step.with_commas()}"
+            {row.step.with_commas()}
           </b>
         }
       }

@@ -8,8 +8,8 @@ fn column(tab: BrowserTab, number: Int, part: Str = ".exact") -> List<Text> {
 
 test "each step has its two answers, marked as at the top" {
   tab = open_tab("/?a=0&b=0.1&times=10&step=3")
-  expect column(tab, 1, part: "b") == List.filled_by(10, i => "Step {i + 1}")
-  expect tab.texts(css("#step-list [aria-current]")) == ["Step 3"]
+  expect column(tab, 1, part: "b") == List.filled_by(10, i => "{i + 1}")
+  expect tab.texts(css("#step-list [aria-current]")) == ["3"]
   expect column(tab, 2) == ["0.1", "0.2", "0.3", "0.4", "0.5", "0.6", "0.7", "0.8", "0.9", "1"]
   expect column(tab, 3) == [
     "0.10009765625", "0.2001953125", "0.30078125", "0.400390625", "0.5", "0.599609375",
@@ -30,13 +30,13 @@ test "the list has the chosen step, however the run shrinks or grows" {
   for (times, first) in [(12, 3), (3, 1), (40, 31)] {
     tab.type("Times", "{times}")
     expect column(tab, 2) == List.filled_by(times - first + 1, i => "{first + i}")
-    expect tab.texts(css("#step-list [aria-current]")) == ["Step {times}"]
+    expect tab.texts(css("#step-list [aria-current]")) == ["{times}"]
   }
 }
 
 test "a step may have no true answer" {
   expect open_tab("/?a=1&op=divide&b=0&times=2").texts(css("#step-list tbody tr"))
-    == ["Step 1 There is none ∞", "Step 2 There is none ∞"]
+    == ["1 There is none ∞", "2 There is none ∞"]
 }
 
 test "the list fits from 320 pixels up, however long the numbers" {
