@@ -12,6 +12,8 @@ table promised(example: Example) -> (Str, Str) {
   :overflow     => ("∞", "Overflow")
   :underflow    => ("0.00000", "Underflow to zero")
   :hidden_zero  => ("∞", "Underflow to zero, Division by zero")
+  :ten_tenths   => ("0.99999999999999988897769753748434595763683319091796875", "")
+  :stuck        => ("64", "Stuck from step 553")
 }
 
 test "each example shows what its title promises" {
@@ -31,4 +33,16 @@ test "Back returns from an example to what was typed" {
   expect tab.value("First number") == "1"
   tab.back()
   expect tab.value("First number") == "7.7" and tab.texts(css("#true-answer")) == ["7.9"]
+}
+
+test "an example or an old link doesn't keep the Times and the step that were there before" {
+  tab = open_tab("/?times=20&step=3")
+  tab.click("Ten tenths")
+  expect tab.texts(css("#which-step")) == ["Step 10 of 10"]
+  tab.click("A third")
+  expect tab.value("Times") == "1" and tab.count(css("#build-up")) == 0
+  tab.back()
+  expect tab.texts(css("#which-step")) == ["Step 10 of 10"]
+  tab.visit("/?a=1&op=divide&b=3&scale=4&precision=8")
+  expect tab.value("Times") == "1" and tab.texts(css("#stored-answer")) == ["0.3330078125"]
 }
