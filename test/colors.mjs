@@ -18,10 +18,14 @@ const marks = [
   [".arrow", "background-color", 3],
   [".arrow::after", "background-color", 3],
   [".needle", "border-top-color", 3],
+  [".point", "fill", 3],
+  [".zero-line, .picked-line, .picked-point", "stroke", 3],
+  [".graph :is(b, span, .end)", "color", 3],
+  ["#step-list [aria-current]", "outline-color", 3],
 ];
 
 // Its true answer repeats, and is so far from the computer's that the second line is crowded.
-const address = "/?a=0.00004&op=divide&b=0.00009";
+const address = "/?a=0.00004&op=divide&b=0.00009&times=2&step=1";
 
 // This runs in the page. It lays the colors over each other on a canvas, as the browser does.
 function findFaint(marks) {
