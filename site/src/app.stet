@@ -55,7 +55,12 @@ view Calculator(
     </div>
     <div class="results">
       if @run is some(run) {
-        <Results run={run} step={run.step_or_last(@step)} stage={edit @stage} on.choose={@step = value}/>
+        <Results
+          run={run}
+          step={run.step_or_last(@step)}
+          stage={edit @stage}
+          on.choose={@step = value}
+        />
       } else if @count is none {
         <p class="empty">"The answer appears here once Times holds a number that's allowed."</p>
       } else {
@@ -69,7 +74,9 @@ view Results(run: Run, step: Int, edit stage: Stage, on.choose: Int) {
   live done = calculation.at_step(run, step)
 
   <Answer run={run} done={@done}/>
-  if run.times() > 1 { <BuildUp run={run} step={step} on.choose={on.choose(value)}/> }
+  if run.times() > 1 {
+    <BuildUp run={run} step={step} on.choose={on.choose(value)}/>
+  }
   <Breakdown done={@done}/>
   <Storing done={@done} stage={edit @stage}/>
   <Sizes run={run} step={step}/>

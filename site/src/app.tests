@@ -215,3 +215,49 @@ test "the line and the result's working are for the chosen step" {
   tab.click("first number")
   expect tab.texts(css("#worth .exact")) == ["0", "0"]
 }
+
+type FewSteps = Int where 1 <= it <= 12
+
+// With so few bits, these runs often overflow, underflow and get stuck.
+test "at any step the figures add up, and an infinity or a NaN has its cause named" (
+  a: Digit,
+  op: Operation,
+  b: (Digit, Digit),
+  precision: FewBits,
+  step: FewSteps,
+) {
+  set_time_limit(5m)
+  second = "{b.0}e{b.1 / 4}"
+  tab = open_tab("/?a={a}&op={op.name}&b={second}&precision={precision}&times=12&step={step}")
+  shown = tab.texts(css("#stored-answer .exact"))[0]
+  if shown is "∞" | "−∞" | "NaN" {
+    named = tab.texts(css("#events strong"))
+    expect named.any(
+      title => title.starts_with("Overflow") or title.starts_with("Division by zero")
+    )
+    expect named.any(title => title.starts_with("Not a number")) == (shown == "NaN")
+    return
+  }
+
+  // Dividing by a number that overflowed gives zero, but that number is no figure.
+  if tab.has_text(css("#ledger .sum"), "∞") { return }
+  var expected = number("{a}")
+  for _ in 0..step {
+    expected = op.exactly(expected, number(second)) else panic("it's finite")
+  }
+
+  [wanted, input, left, right, exact, added, answer, total] = tab.texts(css("#ledger .exact"))
+      .map(figure => read_shown(figure))
+    else panic("a figure is missing")
+
+  expect wanted.equals(expected) and answer.equals(number(shown))
+  expect op.exactly(left, right) is some(of_stored) and of_stored.equals(exact)
+  expect wanted.plus(input).equals(exact) and exact.plus(added).equals(answer)
+  expect input.plus(added).equals(total)
+
+  // The step starts from what a run that ends one step sooner stores.
+  if step > 1 {
+    tab.type("Times", "{step - 1}")
+    expect number(tab.texts(css("#stored-answer .exact"))[0]).equals(left)
+  }
+}
