@@ -13,8 +13,26 @@ pub data Point { key step: Int, left: F64, top: F64 }
 // The chart reaches from zero to the highest error above it, and to the lowest below it.
 pub data Chart { points: List<Point>, zero_top: F64, highest: Ratio?, lowest: Ratio? }
 
-// A step whose total error has no figure is left out.
+// A total error has a figure if there's a true answer, and the computer's is finite.
+spec fn has_figure(step: Int, run: Run) -> Bool {
+  run.has_step(step)
+    and not (run.operation == :divide and run.second.exact.top() == 0)
+    and run.answer(step).is_finite()
+}
+
 fn totals(run: Run) -> List<Total> {
+  claim every total in result {
+    has_figure(total.step, run)
+      and some(total.error)
+        == errors.total_figure(run.answer(total.step), run.true_answer(total.step))
+  }
+
+  claim every step in 1..=run.times() {
+    if has_figure(step, run) {
+      any total in result { total.step == step }
+    }
+  }
+
   var found = List<Total>()
   for step in 1..=run.times() {
     if errors.total_figure(run.answer(step), run.true_answer(step)) is some(error) {
@@ -26,6 +44,13 @@ fn totals(run: Run) -> List<Total> {
 }
 
 pub fn of_run(run: Run) -> Chart {
+  claim every point in result.points { has_figure(point.step, run) }
+  claim every step in 1..=run.times() {
+    if has_figure(step, run) {
+      any point in result.points { point.step == step }
+    }
+  }
+
   found = totals(run)
   sizes = in_proportion(found)
   var high = 0.0, low = 0.0, highest: Ratio? = none, lowest: Ratio? = none
@@ -40,6 +65,7 @@ pub fn of_run(run: Run) -> Chart {
     top: top_of(sizes[i], high, low),
   })
 
+  prove every i, total in found { points[i].step == total.step }
   Chart { points, zero_top: top_of(0.0, high, low), highest, lowest }
 }
 

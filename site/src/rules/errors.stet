@@ -92,6 +92,11 @@ pub fn split(done: Calculation) -> Errors {
 
 // The figure that `split` has for the total, if any, without the work of finding its two parts.
 pub fn total_figure(answer: Float, true_answer: Ratio?) -> Ratio? {
+  claim (result is none) == (true_answer is none or not answer.is_finite())
+  claim if result is some(error) and true_answer is some(wanted) {
+    is_difference(error, answer.value(), wanted)
+  }
+
   if not answer.is_finite() { return none }
   answer.value().minus(try true_answer)
 }

@@ -1,7 +1,10 @@
 // One operation on two stored numbers. It's worked out exactly, and then rounded once.
+import big
 import ./float { Float }
 import ./ratio { Ratio }
 import ./rounding { Rounding }
+
+part proofs/operation
 
 pub table Operation | symbol: Str | label: Str | result_name: Str {
   add               | "+"         | "Add"      | "sum"
@@ -31,13 +34,35 @@ pub fn Operation.exactly(self, left: Ratio, right: Ratio) -> Ratio? {
   }
 }
 
+// The numerator and denominator after this many exact steps, taken one at a time.
+spec fn after_steps(operation: Operation, left: Ratio, right: Ratio, times: Int) -> (Int, Int) {
+  if times <= 0 { return (left.top(), left.bottom()) }
+  (a, b) = after_steps(operation, left, right, times - 1)
+  (c, d) = (right.top(), right.bottom())
+  match operation {
+    :add => (a * d + c * b, b * d)
+    :subtract => (a * d - c * b, b * d)
+    :multiply => (a * c, b * d)
+    :divide => (a * d, b * c)
+  }
+}
+
 // Takes this many exact steps at once, since adding one at a time would lengthen the denominator at
 // each. Zeros at the end of a typed number would do the same to its powers, if they were kept.
 pub fn Operation.repeated(self, left: Ratio, right: Ratio, times: Size) -> Ratio? {
-  match self {
-    :add | :subtract => @exactly(left, right.times(Ratio.whole(times)))
-    :multiply | :divide => @exactly(left, right.in_lowest_terms().power(times))
+  require times >= 1
+  spec slowly = after_steps(self, left, right, times)
+  claim (result is none) == (self == :divide and right.top() == 0)
+  claim if result is some(answer) { answer.is_worth(slowly.0, slowly.1) }
+
+  if self is :add | :subtract {
+    proof terms_add_up(self, left, right, times)
+    return @exactly(left, right.times(Ratio.whole(times)))
   }
+
+  lowest = right.in_lowest_terms()
+  proof factors_make_a_power(self, left, right, lowest, times)
+  @exactly(left, lowest.power(times))
 }
 
 // When there's no exact number to round, IEEE 754's rules give an infinity or NaN.
@@ -50,7 +75,18 @@ pub fn Outcome.stored(self) -> Float {
   }
 }
 
+// An operation rounds by the rules, unless it's given an infinity or a NaN, or divides by zero.
+pub spec fn Operation.may_give(self, outcome: Outcome, left: Float, right: Float) -> Bool {
+  match outcome {
+    :rounded(step) => left.is_finite() and step.is_correct(right.format)
+    :by_rule(float) => float.format == right.format
+      and not float.is_finite()
+      and (not left.is_finite() or not right.is_finite() or @divides_by_zero(right))
+  }
+}
+
 pub fn Operation.perform(self, left: Float, right: Float) -> Outcome {
+  claim if left.format == right.format { @may_give(result, left, right) }
   claim if left.is_finite() and right.is_finite() and not @divides_by_zero(right) {
     result is :rounded(step)
       and some(step.exact) == @exactly(left.value(), right.value())

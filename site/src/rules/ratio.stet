@@ -62,6 +62,9 @@ pub fn Ratio.divided_by(self, other: Ratio) -> Ratio? {
 }
 
 pub fn Ratio.power(self, exponent: Size) -> Ratio {
+  claim result.top() == big.power(@top(), exponent)
+  claim result.bottom() == big.power(@bottom(), exponent)
+
   Ratio(@numerator.pow(exponent), @denominator.pow(exponent))
 }
 

@@ -5,6 +5,8 @@ import ./ratio { Ratio }
 import ./rounding { Rounding }
 import ./typed { Typed }
 
+part proofs/run
+
 pub const max_times = 1000
 const most_listed = 10
 
@@ -25,7 +27,8 @@ pub type Run {
 // Each step starts from exactly what the step before stored.
 spec fn are_steps(outcomes: [Outcome], first: Float, operation: Operation, second: Float) -> Bool {
   every i, outcome in outcomes {
-    outcome == operation.perform(if i == 0 { first } else { outcomes[i - 1].stored() }, second)
+    start = if i == 0 { first } else { outcomes[i - 1].stored() }
+    outcome == operation.perform(start, second) and operation.may_give(outcome, start, second)
   }
 }
 
@@ -47,7 +50,9 @@ pub fn Run.new(
   left = rounding.round(first.value, format, is_zero_negative: first.has_minus)
   right = rounding.round(second.value, format, is_zero_negative: second.has_minus)
   var outcomes = List<Outcome>()
-  for _ in 0..times {
+  for taken in 0..times {
+    invariant outcomes.size == taken and are_steps(outcomes, left.stored, operation, right.stored)
+
     outcomes.push(operation.perform(outcomes.last()?.stored() else left.stored, right.stored))
   }
 
@@ -76,12 +81,17 @@ pub fn Run.times(self) -> Times { @outcomes.size }
 pub fn Run.has_step(self, step: Int) -> Bool { 1 <= step <= @times() }
 
 pub fn Run.step_or_last(self, asked: Int?) -> Int {
+  claim @has_step(result)
+  claim result == if asked is some(step) and 1 <= step <= @times() { step } else { @times() }
+
   if asked is some(step) and @has_step(step) { step } else { @times() }
 }
 
 // The steps to list, with the chosen one as near their middle as it can be.
 pub fn Run.steps_around(self, chosen: Int) -> List<Int> {
   require @has_step(chosen)
+  claim result.has(chosen) and result.size == min(@times(), 10)
+  claim every i, step in result { @has_step(step) and step == result[0] + i }
 
   count = min(@times(), most_listed)
   first = (chosen - count / 2).clamp(1, @times() - count + 1)
@@ -115,19 +125,67 @@ pub fn Run.true_answer(self, step: Int) -> Ratio? {
   @operation.repeated(@first.exact, @second.exact, step)
 }
 
-// Whether a step's exact result differs from the number that it started from, but rounds back to
-// it.
+// Whether a step's exact result differs from what it started from, but rounds back to that.
 pub fn Run.is_stuck(self, step: Int) -> Bool {
   require @has_step(step)
+  spec start = @start(step).value()
+  claim result
+    == (@outcome(step) is :rounded(made)
+      and not made.exact.is_worth(start.top(), start.bottom())
+      and made.stored == @start(step))
 
+  proof step_is_placed(self, step)
   @outcome(step) is :rounded(made) and made.place != :on_inner and made.stored == @start(step)
 }
 
 // Whether both inputs, and every result as far as this step, were stored without rounding.
 pub fn Run.all_fit(self, last: Int) -> Bool {
   require @has_step(last)
+  claim result
+    == (is_unrounded(@first)
+      and is_unrounded(@second)
+      and every step in 1..=last { @outcome(step) is :rounded(made) and is_unrounded(made) })
 
+  proof place_tells_if_rounded(@first)
+  proof place_tells_if_rounded(@second)
+  prove every step in 1..=last {
+    if @outcome(step) is :rounded(made) { (made.place == :on_inner) == is_unrounded(made) }
+  } by {
+    step_is_placed(self, step)
+  }
+
+  prove every i, outcome in @outcomes[..last] { outcome == @outcome(i + 1) }
   @first.place == :on_inner
     and @second.place == :on_inner
     and @outcomes[..last].all(outcome => outcome is :rounded(made) and made.place == :on_inner)
+}
+
+spec fn is_unrounded(made: Rounding) -> Bool {
+  stored = made.stored.value()
+  made.stored.is_finite() and made.exact.is_worth(stored.top(), stored.bottom())
+}
+
+// A step's outcome never depends on how many steps follow it.
+pub proof fn later_steps_change_nothing(one: Run, other: Run, step: Int) {
+  require one.first == other.first, one.operation == other.operation, one.second == other.second
+  require one.has_step(step), other.has_step(step)
+  claim one.outcome(step) == other.outcome(step)
+
+  if step > 1 { later_steps_change_nothing(one, other, step - 1) }
+}
+
+// The page says this of a step that's stuck.
+pub proof fn stuck_answer_never_changes(run: Run, step: Int, later: Int) {
+  require run.has_step(step), run.is_stuck(step), step <= later <= run.times()
+  claim run.answer(later) == run.start(step)
+
+  if later > step { stuck_answer_never_changes(run, step, later - 1) }
+}
+
+// The chart's caption counts on this.
+pub proof fn answer_never_becomes_finite(run: Run, step: Int, later: Int) {
+  require run.has_step(step), not run.answer(step).is_finite(), step <= later <= run.times()
+  claim not run.answer(later).is_finite()
+
+  if later > step { answer_never_becomes_finite(run, step, later - 1) }
 }
