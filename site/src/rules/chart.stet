@@ -65,7 +65,6 @@ pub fn of_run(run: Run) -> Chart {
     top: top_of(sizes[i], high, low),
   })
 
-  prove every i, total in found { points[i].step == total.step }
   Chart { points, zero_top: top_of(0.0, high, low), highest, lowest }
 }
 

@@ -34,10 +34,26 @@ pub fn up_to(run: Run, last: Int) -> List<Named> {
       found.has(named) == (in_order[..at].has(named.event) and is_first(named, run, last))
     }
 
+    // Nothing that has happened is passed over.
+    invariant every done in in_order[..at] {
+      every step in 1..=last {
+        if happens(done, run, step) {
+          any named in found { named.event == done }
+        }
+      }
+    }
+
     if first_step_with(event, run, last) is some(step) { found.push(Named { event, step }) }
   }
 
+  // One of these causes has happened, and so it has a first step.
   proof something_caused_it(run, last)
+  prove every step in 1..=last {
+    if happens(:overflow(:result), run, step) {
+      any named in found { named.event == :overflow(:result) }
+    }
+  }
+
   found
 }
 

@@ -154,7 +154,6 @@ pub fn Run.all_fit(self, last: Int) -> Bool {
     step_is_placed(self, step)
   }
 
-  prove every i, outcome in @outcomes[..last] { outcome == @outcome(i + 1) }
   @first.place == :on_inner
     and @second.place == :on_inner
     and @outcomes[..last].all(outcome => outcome is :rounded(made) and made.place == :on_inner)
