@@ -1,10 +1,16 @@
 // Draws the total error at every step of a run.
 import ../rules/chart { Chart }
+import ../rules/notation
+import ../rules/ratio { Ratio }
 import ../rules/rough
 import ../rules/run { Run }
+import ./numbers { Exact }
 
 // With more steps than this, the points are small enough to merge into a line.
 const most_large_points = 40
+
+// An error with more characters than this is shortened on the axis.
+const longest_label = 16
 
 pub view ErrorChart(run: Run, step: Int, children: view(), on.choose: Int) {
   live drawn = chart.of_run(run)
@@ -14,7 +20,7 @@ pub view ErrorChart(run: Run, step: Int, children: view(), on.choose: Int) {
     <div class="graph" role="img" aria-label="A chart of the total error at each step">
       <b>"Total error"</b>
       <div class="end highest">
-        if @drawn.highest is some(error) { "{rough.brief(error)}" }
+        if @drawn.highest is some(error) { <EndLabel error={error}/> }
       </div>
       <div
         class="area"
@@ -31,7 +37,7 @@ pub view ErrorChart(run: Run, step: Int, children: view(), on.choose: Int) {
         </svg>
       </div>
       <div class="end lowest">
-        if @drawn.lowest is some(error) { "{rough.brief(error)}" }
+        if @drawn.lowest is some(error) { <EndLabel error={error}/> }
       </div>
       <div class="step-labels">
         for labeled in chart.labeled_steps(run) {
@@ -49,6 +55,14 @@ pub view ErrorChart(run: Run, step: Int, children: view(), on.choose: Int) {
       if @drawn.points.size < run.times() { " {why_no_points(run, @drawn.points.size + 1)}" }
     </figcaption>
   </figure>
+}
+
+view EndLabel(error: Ratio) {
+  if notation.text(error).char_count() <= longest_label {
+    <Exact number={error} has_plus={true}/>
+  } else {
+    "about {rough.three_digits(error)}"
+  }
 }
 
 view Points(drawn: Chart, radius: F64) {

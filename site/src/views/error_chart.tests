@@ -25,9 +25,18 @@ test "ten tenths are above zero to step 4, on it at step 5, and then below it" {
   expect middles(tab, ".picked-line")[0].0 == points[2].0
 
   expect tab.texts(css("#chart .graph b")) == ["Total error", "Step"]
-  expect tab.texts(css("#chart .end")) == ["0.00078125", "about −1.95 × 10⁻³"]
+  expect tab.texts(css("#chart .end")) == ["+0.00078125", "−0.001953125"]
   expect tab.texts(css(".step-labels span")) == ["1", "2", "4", "6", "8", "10"]
   expect middles(tab, ".step-labels span")[2].0 == points[3].0
+}
+
+// In a byte, a third is stored as 11/32, and that divided by 3 as 15/128.
+test "an error on the axis has a line over its repeating digits, or says about if it's long" {
+  tab = open_tab("/?a=1&op=divide&b=3&precision=3&times=2")
+  expect tab.texts(css("#chart .highest")) == ["+0.01041(6)"]
+  expect tab.texts(css("#chart .cycle")) == ["6"]
+  tab.visit("/?a=0&b=1e-999&times=1000")
+  expect tab.texts(css("#chart .lowest")) == ["about −1.00 × 10⁻⁹⁹⁶"]
 }
 
 test "the caption says why a step has no point" {
@@ -65,7 +74,8 @@ test "the chart's labels are inside its figure and apart, from 320 pixels up" {
   for width in [320, 641, 961] {
     tab.resize(width, 640)
     figure = tab.bounding_box(css("#chart"))
-    labels = tab.bounding_boxes(css("#chart :is(b, span, .end, input, button)"))
+    labels =
+      tab.bounding_boxes(css("#chart :is(b, .zero-label, .step-labels span, .end, input, button)"))
     for box in labels {
       expect figure.x < box.x and box.x + box.width < figure.x + figure.width
       expect labels.count(other => other.overlaps(box)) == 1
