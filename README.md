@@ -70,6 +70,11 @@ no server. These commands need Node 22.15 or later, and some tests need Chromium
 One limit: **a large overflow gets no second line.** For 200 × 3.3, the true answer and the exact
 product are both off the end of the line, so only the figures under it give the input error.
 
+**The slowest run takes about 3 seconds,** in Chromium on the machine that this was written on. It's
+a double's 1,000 products or quotients, from a first number with 1,100 digits and an exponent of
+-999. Choosing another step of such a run takes up to a second. "Ten tenths" shows in 0.1 s, and
+"Stuck" in 0.3 s. test/speed.mjs prints the time that each of these runs takes to show.
+
 Where the brief is silent, these were the choices.
 
 - Numbers are stored as in IEEE 754, with subnormals, two zeros, infinities and NaN. The scale has
@@ -80,8 +85,17 @@ Where the brief is silent, these were the choices.
 - A minus sign isn't a digit, so it's never marked.
 - Only the band of "Show all" has the marks of rule 8. A second line that's too crowded for its ticks
   is a plain band.
-- In that caption, a number of more than 16 characters is shortened: a gap to its "about" size, and a
-  mark's place to a power of 2.
+- In that caption, a number of more than 16 characters is shortened: a gap to its "about" size, and
+  a mark's place to a power of 2. An error on the chart's axis is shortened as a gap is.
+- Times is read as the two numbers are, so 1e3 and 10.0 will do, and so will 1,000 with its comma.
+- The second number's digits include the 0 before its point, so 0.5 has two.
+- The chosen step is kept when a number, the operation or the bits change. The address leaves the
+  step out until one is chosen, which means the last.
+- The chart and the list go on past the chosen step. If they reach an overflow there, the chart's
+  caption names it, so that the list's ∞ has its cause. The top of the page only names it from
+  its own step on.
+- To keep the step's controls still, the page leaves a gap under an answer that gets shorter, or
+  scrolls by as much as the answer changes.
 
 ## What's proved
 
@@ -94,7 +108,7 @@ in site/src/rules, and they stop at the values that the views are given.
 - **Rounding.** Unless a number overflows, no storable number is nearer to it than the one chosen,
   and if another is as near, the chosen one is even. Overflow and underflow happen at exactly the
   limits above. Rounding never changes a sign, even that of an overflow or of a typed zero.
-  (rounding.stet, calculation.stet)
+  (rounding.stet, run.stet)
 - **The decision.** The two neighbors have nothing storable between them, and the number lies from
   one up to the other, unless it's beyond the largest scale. Its place before, at or past halfway is
   the true one, and picks the neighbor that's stored. (rounding.stet)
@@ -110,15 +124,30 @@ in site/src/rules, and they stop at the values that the views are given.
   otherwise an infinity. Unless the result is NaN, a product or a quotient has the usual sign, and an
   infinity that's added or subtracted points the right way. An infinite input never gives a finite
   answer, except that a finite number divided by one is zero. (operation.stet)
-- **What's named.** The list of things to name has an overflow, an underflow or a division by zero
-  just when one happened, and for the number that it happened to. An answer is never infinite or NaN
-  without one. (calculation.stet)
-- **The errors.** When there's a true answer and the computer's is a finite rounded result, the two
-  errors and the total are the differences that rule 4 gives, and they add up. If there's no true
-  answer, or the computer's is infinite or NaN, the total has no figure. If the stored numbers have
-  no exact result, neither of the two errors has one. (errors.stet)
+- **The run.** Each step is that operation on exactly what the step before stored and the stored
+  second number, and its outcome is the same however many steps follow. Its true answer is what that
+  many exact steps give from the typed numbers. After a stuck step, the answer never changes.
+  (run.stet, operation.stet, calculation.stet)
+- **Times.** The most allowed is that of rule 11, and no more than that is accepted. A number is
+  accepted just when it's a whole one from 1 to there. Getting that number from the box's text is
+  only tested. (times.stet)
+- **The chosen step.** It's the one that was asked for if that's in the run, and otherwise the last.
+  The list has ten steps in a row, or all if there are fewer, with that one among them. (run.stet)
+- **What's named.** The list of things to name has an overflow, an underflow, a division by zero or
+  a NaN just when one has happened by the chosen step, and likewise a stuck step if there's more
+  than one step. Each is there once, for the number that it happened to, with its first step. An
+  answer is never infinite or NaN without an overflow or a division by zero in that list.
+  (naming.stet, run.stet)
+- **The chart.** A step has a point just when there's a true answer and the computer's is finite,
+  and the error that's found for it is the computer's minus the true one. Once an answer isn't
+  finite, no later one is. Where the points go is only tested. (chart.stet, errors.stet, run.stet)
+- **The errors.** At any step, when there's a true answer and the computer's is a finite rounded
+  result, the two errors and the total are the differences that rule 4 gives, and they add up. If
+  there's no true answer, or the computer's is infinite or NaN, the total has no figure. If the
+  stored numbers have no exact result, neither of the two errors has one. (errors.stet)
 - **The verdict.** An answer is judged exactly right just when it is. A wrong, finite one is judged
-  the nearest just when the true answer would be stored as the same value. (verdict.stet)
+  the nearest just when the true answer would be stored as the same value. A right one is judged to
+  fit just when neither input, and no step so far, was rounded. (verdict.stet, run.stet)
 - **The mark.** A finite answer that has a true one to compare is marked just when the two differ,
   and no other answer is. The mark starts at the place of the total error's first nonzero digit, or
   covers every digit if that place is further left. With any added zeros, the sign and the digits are
@@ -134,8 +163,8 @@ in site/src/rules, and they stop at the values that the views are given.
   them. The gap doubles at each mark, on both sides of zero. If it doubles anywhere else, there are
   four marks on each side, all farther out. The smallest and the largest gap are the true ones.
   (gaps.stet, number_line.stet)
-- **The other sizes.** Each starts again from the numbers as they were typed, with their signs and
-  the same operation, and follows the same rules. (calculation.stet)
+- **The other sizes.** Each starts again from the numbers as they were typed, with their signs, the
+  same operation and the same Times, and follows the same rules. (run.stet)
 - **The written digits.** The sign and the groups of digits that are written for a number are worth
   exactly that number. Joining them with a point, a line or a slash is only tested. (notation.stet)
 
@@ -147,16 +176,18 @@ fraction is only reduced by it after a check that it divides both parts. (ratio.
 Besides what's named above:
 
 - That the layout and its special cases are IEEE 754's, such as when infinities give NaN, and the
-  sign of a sum that's exactly zero. Halves and doubles are compared with the machine's own
-  arithmetic.
+  sign of a sum that's exactly zero. Halves, doubles and whole runs of doubles are compared with the
+  machine's own arithmetic.
 - When digits are written as ending, as repeating or as a fraction, and the sizes that say "about".
 - The positions on the number line, and which other ticks get a letter.
 - Everything that's drawn, and that the page doesn't panic. Page tests read back the figures and the
   words beside them, and check on generated calculations that the figures shown add up. In Chromium
-  they measure the arrows, the band's marks and the line over repeating digits, and check rule 9 at
-  several widths. test/colors.mjs checks that that line, the mark and the parts of the number line
-  stand out, in light, dark and high-contrast colors. test/print.mjs prints the opening page to a
-  PDF with backgrounds off, and finds its ticks, arrows and blue stretch there.
+  they measure the arrows, the band's marks, the chart's points and the line over repeating digits.
+  At several widths they check rule 9, that the chart and the list fit, and that the step's slider
+  stays still. test/colors.mjs checks that that line, the mark and the parts of the number line and
+  the chart stand out, in light, dark and high-contrast colors. test/print.mjs prints to a PDF with
+  backgrounds off, and finds the line's ticks, arrows and blue stretch there, and the chart's points
+  and lines.
 
 ## The code
 
@@ -166,4 +197,6 @@ them together. `stet prove` keeps the proofs that took a long search in proofs/f
 
 The page uses Stet's look, widgets/tabs, extra/data_table and the buttons of extra/zoomable. It
 leaves out `Zoomable` itself, which magnifies a fixed picture, since the number line spans hundreds of
-powers of ten and has to be worked out again at each step.
+powers of ten and has to be worked out again at each step. It leaves out extra/data_table/pagination
+too, whose page numbers would take many clicks to cross 1,000 steps, and uses the browser's slider.
+Stet has no part for charts.
