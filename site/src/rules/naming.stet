@@ -48,9 +48,12 @@ pub fn up_to(run: Run, last: Int) -> List<Named> {
 
   // One of these causes has happened, and so it has a first step.
   proof something_caused_it(run, last)
-  prove every step in 1..=last {
-    if happens(:overflow(:result), run, step) {
-      any named in found { named.event == :overflow(:result) }
+  prove every event: Event { in_order.has(event) }
+  prove every event: Event {
+    every step in 1..=last {
+      if happens(event, run, step) {
+        any named in found { named.event == event }
+      }
     }
   }
 
@@ -60,8 +63,8 @@ pub fn up_to(run: Run, last: Int) -> List<Named> {
 proof fn something_caused_it(run: Run, step: Int) {
   require run.has_step(step)
   claim run.answer(step).is_finite()
-    or run.first.overflowed()
-    or run.second.overflowed()
+    or happens(:overflow(:first), run, 1)
+    or happens(:overflow(:second), run, 1)
     or happens(:division_by_zero, run, 1)
     or any earlier in 1..=step { happens(:overflow(:result), run, earlier) }
 
