@@ -6,6 +6,7 @@ Type two decimals, pick an operation and how many times to do it, and choose how
 scale and to the precision, or start from one of the examples. The page then shows:
 
 - the computer's answer under the true one, marked from the place where its error starts;
+- what a program would print for that answer, and whether that hides the error;
 - if the operation is repeated, a chart of the error at every step, and a way to choose any step;
 - a number line of the storable numbers nearby, with one arrow for the error that the inputs brought
   and one for the error that the operation added. It zooms out as far as every storable number;
@@ -27,7 +28,7 @@ no server. These commands need Node 22.15 or later, and some tests need Chromium
 
 1. **Stored values and errors are shown exactly,** however many digits that takes. Digits that repeat
    forever have a line over them, and if they take more than 24 places to repeat, the number is a
-   fraction. Anything approximate says "about".
+   fraction. Anything approximate says "about", except what a program prints.
 2. **Rounding picks the nearest storable number,** and a tie goes to the even one.
 3. **Overflow, underflow to zero and division by zero are each named** when they happen.
 4. **The two errors add up to the total.** The input error is the exact result of the stored numbers
@@ -66,6 +67,19 @@ no server. These commands need Node 22.15 or later, and some tests need Chromium
     and its caption says why any other has no point. Up to ten steps are listed, with the chosen one
     among them. Any step can be chosen by pointer or by keyboard, without the page jumping. All of
     this fits from 320 pixels up, and prints with backgrounds off.
+17. **"A program prints" gives the decimal with the fewest significant digits that these bits would
+    store as the computer's answer.** If several are that short it's the nearest to the answer, and if
+    two are as near, the one whose last digit is even. So a finite number that's printed, typed back
+    with the same bits, is stored as exactly that answer, and no decimal with fewer digits is. It's
+    for the chosen step, each of the five sizes has its own, and it fits from 320 pixels up.
+18. **What's printed has no zeros at the end after a point,** and a whole number has no point. If its
+    size is 10¹⁶ or more, or under 0.0001, it has one digit before any point, and an exponent, as in
+    6.02e23 or 1.5e-7. Zeros, infinities and NaN are written 0, −0, ∞, −∞ and NaN.
+19. **One sentence at the top says that printing hides the error,** just when what's printed equals
+    the true answer and the computer's answer doesn't.
+20. **In the list of steps alone, a true answer of more than 30 characters says "about",** and is
+    rounded to 20 significant digits, with a power of ten where that's shorter. The top of the page
+    has the chosen step's whole true answer.
 
 One limit: **a large overflow gets no second line.** For 200 × 3.3, the true answer and the exact
 product are both off the end of the line, so only the figures under it give the input error.
@@ -96,6 +110,12 @@ Where the brief is silent, these were the choices.
   its own step on.
 - To keep the step's controls still, the page leaves a gap under an answer that gets shorter, or
   scrolls by as much as the answer changes.
+- The size that decides on an exponent is the printed decimal's. So a float's 0.0001, which is stored
+  as a little less, prints as 0.0001.
+- The 30 characters of rule 20 are those that are seen: the digits, and any minus sign, point or
+  slash. A line over repeating digits adds none, and nor does a hint in brackets after the number.
+- A true answer that's rounded in the list keeps all 20 digits, even zeros at the end, and a tie goes
+  to the even digit. Its power of ten is written as in 4.44 × 10⁻¹⁷, and counts with its spaces.
 
 ## What's proved
 
