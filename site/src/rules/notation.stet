@@ -111,3 +111,12 @@ pub fn Notation.text(self) -> Text {
 pub fn Notation.sign(self) -> Text {
   if @is_negative { "−" } else { "" }
 }
+
+// Writes these digits with the first in the place of this power of ten, adding any zeros that it
+// takes to reach the point.
+pub fn with_point(digits: Str, first_place: Int) -> Text {
+  whole_size = first_place + 1
+  if whole_size <= 0 { return "0.{"0".repeat(-whole_size)}{digits}" }
+  if whole_size >= digits.size { return digits + "0".repeat(whole_size - digits.size) }
+  "{digits[..whole_size]}.{digits[whole_size..]}"
+}
