@@ -100,7 +100,8 @@ view Breakdown(done: Calculation) {
 
 view FinePrint() {
   <footer class="muted">
-    "Every number here is exact unless it says “about”. "
+    "Every number here is exact unless it says “about”, or is what a program prints. "
+    "That's the decimal with the fewest digits that these bits would store as the computer's answer. "
     "The computer's answer is highlighted from the decimal place of the total error's first "
     "nonzero digit, and gets extra zeros if it ends before that place. "
     "Digits with a line over them repeat forever, "

@@ -5,7 +5,7 @@ with test_tabs
 
 test "the page opens on a tenth plus two tenths" {
   tab = open_tab("/")
-  expect tab.texts(css("#answer dd")) == ["0.3", "0.30078125"]
+  expect tab.texts(css("#answer dd")) == ["0.3", "0.30078125", "0.301"]
 }
 
 test "each operation uses the numbers in the order that they were typed" {
@@ -16,7 +16,7 @@ test "each operation uses the numbers in the order that they were typed" {
     ("Subtract", "7"), ("Multiply", "−12"), ("Divide", "−0.75"), ("Add", "−1"),
   ] {
     tab.click(label)
-    expect tab.texts(css("#answer dd")) == [answer, answer]
+    expect tab.texts(css("#answer dd")) == [answer, answer, answer]
     expect tab.name_of(css(".segmented [aria-pressed=true]")) == label
   }
 }
@@ -56,7 +56,7 @@ test "the address holds the whole calculation" {
   tab.click("Divide")
   tab.click("Byte")
   tab.reload()
-  expect tab.texts(css("#answer dd")) == ["0.(3) (repeating)", "0.34375"]
+  expect tab.texts(css("#answer dd")) == ["0.(3) (repeating)", "0.34375", "0.34"]
 }
 
 test "an address with impossible settings falls back to the usual ones" {

@@ -3,11 +3,12 @@ import ../rules/calculation { Calculation }
 import ../rules/float { Float }
 import ../rules/mark
 import ../rules/notation
+import ../rules/printing
 import ../rules/ratio { Ratio }
 import ../rules/run { Run }
 import ../rules/verdict { Verdict }
 import ./events { Events }
-import ./numbers { Exact, Stored }
+import ./numbers { Exact, Printed, Stored }
 
 // An answer with more characters than this is set in smaller type.
 const longest_headline = 26
@@ -28,9 +29,17 @@ pub view Answer(run: Run, done: Calculation) {
       <dd id="true-answer"><TrueAnswer wanted={done.true_answer}/></dd>
       <dt>"The computer's"</dt>
       <dd id="stored-answer"><MarkedAnswer answer={done.answer()} parts={@parts}/></dd>
+      <dt>"A program prints"</dt>
+      <dd id="printed-answer"><Printed float={done.answer()}/></dd>
     </dl>
     <Events run={run} step={done.step_number}/>
     if verdict.judge(done) is some(found) { <Comment found={found} is_repeated={run.times() > 1}/> }
+    if printing.hides_error(done) {
+      <p id="hidden-error">
+        "Printing hides the error: a program prints the shortest decimal that's stored as the "
+        "computer's answer, and here that's the true answer."
+      </p>
+    }
   </section>
 }
 

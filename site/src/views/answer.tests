@@ -18,19 +18,20 @@ test "the wrong digits are marked, and the verdict follows the numbers" {
 
 test "an overflow is named, and goes when the scale has more bits" {
   tab = open_tab("/?a=-20&op=multiply&b=20")
-  expect tab.texts(css("#answer dd")) == ["−400", "−∞"]
+  expect tab.texts(css("#answer dd")) == ["−400", "−∞", "−∞"]
   expect tab.texts(css("#events p")) == [
     "Overflow. The product is too far from zero for these bits, which stop at 255.5. "
       + "It's stored as infinity.",
   ]
 
   tab.type("Scale", "5")
-  expect tab.texts(css("#answer dd")) == ["−400", "−400"] and tab.count(css("#events p")) == 0
+  expect tab.texts(css("#answer dd")) == ["−400", "−400", "−400"]
+    and tab.count(css("#events p")) == 0
 }
 
 test "a divisor that underflows is a division by zero, and both are named" {
   tab = open_tab("/?a=1&op=divide&b=0.0001&precision=3")
-  expect tab.texts(css("#answer dd")) == ["10000", "∞"]
+  expect tab.texts(css("#answer dd")) == ["10000", "∞", "∞"]
   expect tab.texts(css("#events p")) == [
     "Underflow to zero. The second number is too near zero for these bits, whose smallest step is "
       + "0.001953125. It's stored as zero.",
@@ -40,14 +41,14 @@ test "a divisor that underflows is a division by zero, and both are named" {
 
 test "zero divided by zero has no answer at all" {
   tab = open_tab("/?a=0&op=divide&b=0")
-  expect tab.texts(css("#answer dd")) == ["There is none", "NaN"]
+  expect tab.texts(css("#answer dd")) == ["There is none", "NaN", "NaN"]
   expect tab.texts(css("#events strong")) == ["Division by zero", "Not a number"]
 }
 
 test "each answer is beside its own name, and a zero keeps its sign" {
   tab = open_tab("/?a=-0.005&op=multiply&b=0.005")
   expect tab.texts(css("#answer dl > *"))
-    == ["The true answer", "−0.000025", "The computer's", "−0.00000"]
+    == ["The true answer", "−0.000025", "The computer's", "−0.00000", "A program prints", "−0"]
 }
 
 test "an answer that's right by luck says so" {
@@ -84,11 +85,12 @@ test "a NaN is explained by the stored numbers that gave it" {
 // A float stores both of these as 16777216.
 test "an answer of 0 is marked when that digit is wrong" {
   tab = open_tab("/?a=16777217&op=subtract&b=16777216&scale=8&precision=23")
-  expect tab.texts(css("#answer dd")) == ["1", "0"]
+  expect tab.texts(css("#answer dd")) == ["1", "0", "0"]
   expect tab.texts(css("#answer mark")) == ["0"]
 
   tab.visit("/?a=-10.1&op=subtract&b=-12&scale=5&precision=1")
-  expect tab.texts(css("#answer dd")) == ["1.9", "0"] and tab.texts(css("#answer mark")) == ["0"]
+  expect tab.texts(css("#answer dd")) == ["1.9", "0", "0"]
+    and tab.texts(css("#answer mark")) == ["0"]
 }
 
 // The answer at the top of the page, with its marked digits in square brackets.
@@ -199,6 +201,7 @@ test "an answer is marked just when it's wrong, from its error's place, and keep
 }
 
 test "the top of the page has the chosen step's answers, and names what has happened so far" {
+  set_time_limit(120s)
   tab = open_tab("/")
   expect tab.count(css("#which-step")) == 0
   for (query, wanted, answer, named) in [
@@ -260,4 +263,95 @@ test "the verdict says that everything fits only if nothing so far was rounded" 
     tab.visit("/?{query}")
     expect headline(tab) == answer and tab.texts(css("#verdict")) == [expected]
   }
+}
+
+const in_double = "scale=11&precision=52"
+const in_float = "scale=8&precision=23"
+
+// What a program prints, and whether the page says that this hides the error.
+fn printed(tab: BrowserTab) -> (Text, Bool) {
+  (tab.texts(css("#printed-answer")).join(""), tab.count(css("#hidden-error")) == 1)
+}
+
+test "the examples print as a program would" {
+  set_time_limit(120s)
+  tab = open_tab("/")
+  for (title, expected) in [
+    ("The same in Python", "0.30000000000000004"),
+    ("0.1 + 0.2", "0.301"),
+    ("No error at all", "0.75"),
+    ("Too big", "∞"),
+    ("Too small", "0"),
+    ("Ten tenths", "0.9999999999999999"),
+  ] {
+    tab.click(title)
+    expect printed(tab) == (expected, false)
+  }
+}
+
+test "a tenth plus a tenth looks right in a double, and one sentence says why" {
+  tab = open_tab("/?a=0.1&b=0.1&{in_double}")
+  expect tab.texts(css("#answer dd"))
+    == ["0.2", "0.200000000000000011102230246251565404236316680908203125", "0.2"]
+  expect tab.texts(css("#answer > p")) == [
+    "That's not exact, but these bits can't get any nearer.",
+    "Printing hides the error: a program prints the shortest decimal that's stored as the "
+      + "computer's answer, and here that's the true answer.",
+  ]
+}
+
+test "what's printed is for the chosen step, and so is the sentence" {
+  set_time_limit(120s)
+  tab = open_tab("/?a=0&b=0.1&times=10&{in_double}")
+  for (step, expected, is_hidden) in [
+    (8, "0.7999999999999999", false), (7, "0.7", true), (5, "0.5", false),
+  ] {
+    tab.type("Step", "{step}")
+    expect printed(tab) == (expected, is_hidden)
+  }
+}
+
+test "what's printed follows the page's bits" {
+  set_time_limit(120s)
+  tab = open_tab("/")
+  for (query, answer, expected) in [
+    ("a=1&b=0.27&precision=3", "1.25", "1.2"),
+    ("a=3&b=0.7&precision=3", "3.75", "3.8"),
+    ("a=-2&op=divide&b=3&{in_float}", "−0.666666686534881591796875", "−0.6666667"),
+    ("a=1000&op=multiply&b=1.005&times=360&{in_float}", "6022.564453125", "6022.5645"),
+  ] {
+    tab.visit("/?{query}")
+    expect tab.texts(css("#stored-answer .exact")) == [answer] and printed(tab) == (expected, false)
+  }
+}
+
+test "only a very large or a very small number is printed with an exponent" {
+  set_time_limit(120s)
+  tab = open_tab("/")
+  for (a, b, expected) in [
+    ("6.02e23", "2", "1.204e24"),
+    ("3e15", "3", "9000000000000000"),
+    ("3e15", "4", "1.2e16"),
+    ("0.01", "0.01", "0.0001"),
+    ("0.001", "0.01", "1e-5"),
+  ] {
+    tab.visit("/?a={a}&op=multiply&b={b}&{in_double}")
+    expect printed(tab).0 == expected
+  }
+}
+
+test "the longest number that's printed fits from 320 pixels up, and can be pasted back" {
+  set_time_limit(120s)
+  tab = open_tab("/?a=-2.2250738585072014e-308&b=0&{in_double}")
+  expect printed(tab) == ("−2.2250738585072014e-308", true)
+  for width in [320, 641, 961] {
+    tab.resize(width, 640)
+    expect not tab.overflows_horizontally(css("#answer"))
+    expect not tab.overflows_horizontally(css("html"))
+  }
+
+  (answer, pasted) = (tab.texts(css("#ledger dd"))[4], printed(tab).0)
+  tab.type("First number", "")
+  tab.paste("First number", pasted)
+  expect tab.texts(css("#ledger dd"))[4] == answer
 }

@@ -10,7 +10,8 @@ test "a chosen step is shown and kept in the address, until Times is set" {
   tab.type("Step", "3")
   for _ in 0..2 {
     expect chosen(tab) == "Step 3 of 10" and tab.value("Step") == "3"
-    expect tab.texts(css("#answer dd")) == ["0.3", "0.30078125"] and tab.count(css("#tie")) == 1
+    expect tab.texts(css("#answer dd")) == ["0.3", "0.30078125", "0.301"]
+      and tab.count(css("#tie")) == 1
     tab.reload()
   }
 

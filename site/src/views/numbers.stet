@@ -1,6 +1,7 @@
 // Draws a number with all of its digits.
 import ../rules/float { Float }
 import ../rules/notation { Digits }
+import ../rules/printing
 import ../rules/ratio { Ratio }
 import ../rules/rough
 
@@ -55,6 +56,13 @@ pub fn stored_text(float: Float) -> Text {
   if float.is_nan() { return "NaN" }
   if float.is_infinite() { return "{sign}∞" }
   "{sign}{notation.text(float.value().abs())}"
+}
+
+// What a program prints for a stored number, which isn't always its exact value.
+pub view Printed(float: Float) {
+  <span class="printed">
+    {if float.is_finite() { printing.text(float) } else { stored_text(float) }}
+  </span>
 }
 
 // The sign, the scale and the precision, each in its own color.
