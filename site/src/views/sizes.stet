@@ -8,7 +8,7 @@ import ../rules/presets { Preset }
 import ../rules/run { Run }
 import ./events
 import ./ledger { Amount }
-import ./numbers { Stored }
+import ./numbers { Printed, Stored }
 
 data Row { size: Preset }
 Row is fields.Fields
@@ -16,6 +16,7 @@ Row is fields.Fields
 const columns = [
   data_table.column("size", "Size", sortable: false),
   data_table.column("answer", "Computer's answer", sortable: false, has_data: false),
+  data_table.column("printed", "A program prints", sortable: false, has_data: false),
   data_table.column("error", "Total error", sortable: false, has_data: false),
 ]
 
@@ -30,6 +31,7 @@ pub view Sizes(run: Run, step: Int) {
       view cell(row, field) {
         match field {
           "answer" => <Outcome run={@runs[Int(row.size)]} step={step}/>
+          "printed" => <Printed float={@redone[Int(row.size)].answer()}/>
           "error" => <Amount error={errors.split(@redone[Int(row.size)]).total}/>
           else => {
             <b>{row.size.label}</b> " "
