@@ -15,7 +15,7 @@
 .operation-error { --tone: light-dark(#9327ad, #e2a0f5); }
 
 /* A number is never cut short, so a long one has to wrap. */
-.exact, .printed { font-family: var(--font-digits); overflow-wrap: anywhere; }
+.exact, .printed, .rounded { font-family: var(--font-digits); overflow-wrap: anywhere; }
 
 button[aria-pressed="true"] { background: var(--primary); color: var(--primary-foreground); }
 

@@ -108,6 +108,11 @@ pub fn Notation.text(self) -> Text {
   }
 }
 
+// How many characters the page shows, where repeating digits have a line in place of brackets.
+pub fn Notation.visible_size(self) -> Int {
+  @text().char_count() - if @digits is :repeating(_, _, _) { "()".size } else { 0 }
+}
+
 pub fn Notation.sign(self) -> Text {
   if @is_negative { "−" } else { "" }
 }

@@ -1,16 +1,39 @@
 // Short, approximate forms of a number. They go beside an exact value that's hard to take in.
-import big { Nat }
+import big { Integer, Nat }
 import ./notation
 import ./ratio { Ratio }
 
 part proofs/rough
 
 const longest_brief_number = 11
+const longest_listed_number = 30
+const listed_digits = 20
 
 // Writes a short number exactly, and says that a long one is approximate.
 pub fn brief(number: Ratio) -> Text {
   exact = notation.text(number)
   if exact.char_count() <= longest_brief_number { exact } else { "about {three_digits(number)}" }
+}
+
+// What the list of steps has in place of a long true answer. Returns none if it's short enough.
+pub fn for_list(number: Ratio) -> Text? {
+  if notation.write(number).visible_size() <= longest_listed_number { return none }
+
+  tens = magnitude(number)
+  rounded = rounded_at(number, tens + 1 - listed_digits).decimal()
+
+  // Rounding a run of nines up gives one more digit, which is a zero.
+  (digits, first_place) = (rounded[..listed_digits], tens + rounded.size - listed_digits)
+  plain = notation.with_point(digits, first_place)
+  with_power = "{notation.with_point(digits, 0)} × {power(10, first_place)}"
+  sign = if number.is_negative() { "−" } else { "" }
+  "{sign}{if with_power.char_count() < plain.char_count() { with_power } else { plain }}"
+}
+
+// The number's size as a whole count of this power of ten.
+fn rounded_at(number: Ratio, tens: Int) -> Integer {
+  size = number.abs().scaled(10, -tens)
+  size.numerator.div_rounded(size.denominator.to_integer(), :half_even) else never
 }
 
 // Whether the size of `top / bottom` is at least ten to this power.
@@ -35,8 +58,7 @@ pub fn magnitude(number: Ratio) -> Int {
 // Rounds to three digits, as in 0.898 or 4.44 × 10⁻¹⁷.
 pub fn three_digits(number: Ratio) -> Text {
   tens = magnitude(number)
-  hundreds = number.abs().scaled(10, 2 - tens)
-  rounded = hundreds.numerator.div_rounded(hundreds.denominator.to_integer(), :half_even) else never
+  rounded = rounded_at(number, tens - 2)
   sign = if number.is_negative() { "−" } else { "" }
   if tens.abs() <= 2 {
     return "{sign}{notation.text(Ratio(rounded, Nat.from_u64(1)).scaled(10, tens - 2))}"

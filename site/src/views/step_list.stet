@@ -3,6 +3,8 @@ import fields
 import extra/data_table
 import ../rules/calculation
 import ../rules/mark
+import ../rules/ratio { Ratio }
+import ../rules/rough
 import ../rules/run { Run }
 import ./answer { MarkedAnswer, TrueAnswer }
 
@@ -28,7 +30,7 @@ pub view StepList(run: Run, step: Int) {
     >
       view cell(row, field) {
         match field {
-          "true" => <TrueAnswer wanted={run.true_answer(row.step)}/>
+          "true" => <ListedTrueAnswer wanted={run.true_answer(row.step)}/>
           "stored" => <StoredAnswer run={run} step={row.step}/>
           else => <b aria-current={if row.step == step { "step" }}>
             {row.step.with_commas()}
@@ -37,6 +39,16 @@ pub view StepList(run: Run, step: Int) {
       }
     </data_table.Table>
   </div>
+}
+
+view ListedTrueAnswer(wanted: Ratio?) {
+  live shortened = if wanted is some(number) { rough.for_list(number) } else { none }
+
+  if @shortened is some(digits) {
+    "about " <span class="rounded">{digits}</span>
+  } else {
+    <TrueAnswer wanted={wanted}/>
+  }
 }
 
 view StoredAnswer(run: Run, step: Int) {

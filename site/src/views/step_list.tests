@@ -49,3 +49,33 @@ test "the list fits from 320 pixels up, however long the numbers" {
     }
   }
 }
+
+const thirty_years = "/?a=1000&op=multiply&b=1.005&times=360&scale=8&precision=23"
+
+test "a long true answer is rounded in the list alone" {
+  set_time_limit(120s)
+  tab = open_tab(thirty_years)
+  rows = tab.texts(css("#step-list tbody tr"))
+  expect rows.size == 10 and rows[9] == "360 about 6022.5752122632161841 6022.564453125"
+  for shown in [css("#true-answer .exact"), css("#ledger .exact")] {
+    expect tab.texts(shown)[0].replace(".", "").size == 1081
+  }
+
+  // At step 9 the true answer has 29 characters, and at step 10 it has 32.
+  tab.type("Step", "10")
+  expect tab.texts(css("#step-list tbody tr > :nth-child(2)"))[4..6]
+    == ["1045.910579145065316017578125", "about 1051.1401320407906426"]
+  expect tab.texts(css("#true-answer")) == ["1051.140132040790642597666015625"]
+}
+
+test "a short true answer is listed whole" {
+  tab = open_tab("/?a=100&op=multiply&b=1.05&times=3")
+  expect tab.texts(css("#step-list tbody tr > :nth-child(2)")) == ["105", "110.25", "115.7625"]
+}
+
+test "a list of long true answers is about one screen tall on a phone" {
+  set_time_limit(120s)
+  tab = open_tab(thirty_years)
+  tab.resize(320, 640)
+  expect tab.bounding_box(css("#step-list")).height < 800.0
+}
