@@ -108,6 +108,13 @@ pub fn Float.next(self) -> Float {
   Float { ..self, scale: @scale + 1, fraction: 0 }
 }
 
+// The next number toward zero, or zero itself.
+pub spec fn Float.previous(self) -> Float {
+  if @fraction > 0 { return Float { ..self, fraction: @fraction - 1 } }
+  if @scale == 0 { return self }
+  Float { ..self, scale: @scale - 1, fraction: @format.fraction_count() - 1 }
+}
+
 pub fn Float.sign_bit(self) -> Text {
   if @is_negative { "1" } else { "0" }
 }

@@ -128,6 +128,25 @@ pub fn round(exact: Ratio, format: Format, is_zero_negative: Bool = false) -> Ro
   Rounding { exact, inner, place, stored }
 }
 
+// Whether a size of `top / bottom` units is nearer to this number than to either of its neighbors,
+// or is as near and this one is even.
+pub spec fn is_in_stretch(top: Int, bottom: Int, float: Float) -> Bool {
+  if not float.is_finite() or float.is_zero() { return false }
+  start = (float.previous().size() + float.size()) * bottom
+  end = (float.size() + float.next().size()) * bottom
+  if float.is_even() { start <= 2 * top <= end } else { start < 2 * top < end }
+}
+
+// So whether a number is stored as a given one can be told without rounding it.
+pub proof fn stored_just_in_stretch(made: Rounding, float: Float) {
+  require float.is_finite(), not float.is_zero(), made.is_correct(float.format)
+  claim (made.stored == float)
+    == ((made.exact.top() < 0) == float.is_negative
+      and is_in_stretch(made.reach(), made.exact.bottom(), float))
+
+  chosen_just_in_stretch(made.inner, made.place, made.stored, float, made.reach(), made.exact.bottom())
+}
+
 // Rounds a size of `top / bottom` units. The results take their format and their sign from `zero`.
 fn round_units(top: Nat, bottom: Nat, zero: Float) -> (Float, Place, Float) {
   proved require bottom.value() > 0

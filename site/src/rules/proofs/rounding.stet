@@ -156,3 +156,35 @@ proof fn tie_is_after_inner(inner: Float, place: Place, low: Float, top: Int, bo
   sizes_grow(low.next(), inner)
   sizes_grow(inner.next(), low)
 }
+
+spec fn has_same_size(one: Float, other: Float) -> Bool {
+  one.scale == other.scale and one.fraction == other.fraction
+}
+
+proof fn chosen_just_in_stretch(inner: Float, place: Place, stored: Float, float: Float, top: Int, bottom: Int) {
+  require bottom > 0, is_placed(top, bottom, inner, place), is_chosen(stored, inner, place)
+  require float.format == inner.format, float.is_finite(), not float.is_zero()
+  claim has_same_size(stored, float) == is_in_stretch(top, bottom, float)
+  claim if is_in_stretch(top, bottom, float) { top > 0 }
+
+  spec below = float.previous()
+  prove below.is_finite() and below.next() == float
+  prove below.is_even() != float.is_even() and float.next().is_even() != float.is_even()
+  sizes_grow(below, float)
+  sizes_grow(float, float.next())
+  prove below.size() * bottom < float.size() * bottom < float.next().size() * bottom
+  if has_same_size(inner, float) {
+    prove inner.size() == float.size() and inner.next().size() == float.next().size()
+    prove has_same_size(stored, float) == is_in_stretch(top, bottom, float)
+  } else if has_same_size(inner, below) {
+    prove inner.size() == below.size() and inner.next().size() == float.size()
+    prove has_same_size(stored, float) == is_in_stretch(top, bottom, float)
+  } else {
+    sizes_grow(inner.next(), below)
+    sizes_grow(float.next(), inner)
+    prove not has_same_size(stored, float)
+    prove inner.next().is_finite() and inner.next().size() <= below.size() or float.next().size() <= inner.size()
+    prove top < below.size() * bottom or float.next().size() * bottom <= top
+    prove not is_in_stretch(top, bottom, float)
+  }
+}
