@@ -117,9 +117,27 @@ pub fn Notation.sign(self) -> Text {
   if @is_negative { "−" } else { "" }
 }
 
+pub spec fn joined(whole: [u8], places: [u8]) -> [u8] {
+  if places.is_empty() { whole } else { whole + "." + places }
+}
+
+pub spec fn before_point(digits: [u8], first_place: Int) -> [u8] {
+  if first_place < 0 { return "0" }
+  if first_place < digits.size { return digits[..first_place + 1] }
+  digits + repeated_byte('0', first_place + 1 - digits.size)
+}
+
+pub spec fn after_point(digits: [u8], first_place: Int) -> [u8] {
+  if first_place < 0 { return repeated_byte('0', -first_place - 1) + digits }
+  if first_place < digits.size { digits[first_place + 1..] } else { [] }
+}
+
 // Writes these digits with the first in the place of this power of ten, adding any zeros that it
 // takes to reach the point.
 pub fn with_point(digits: Str, first_place: Int) -> Text {
+  require not digits.is_empty()
+  claim result == joined(before_point(digits, first_place), after_point(digits, first_place))
+
   whole_size = first_place + 1
   if whole_size <= 0 { return "0.{"0".repeat(-whole_size)}{digits}" }
   if whole_size >= digits.size { return digits + "0".repeat(whole_size - digits.size) }

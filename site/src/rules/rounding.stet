@@ -144,7 +144,14 @@ pub proof fn stored_just_in_stretch(made: Rounding, float: Float) {
     == ((made.exact.top() < 0) == float.is_negative
       and is_in_stretch(made.reach(), made.exact.bottom(), float))
 
-  chosen_just_in_stretch(made.inner, made.place, made.stored, float, made.reach(), made.exact.bottom())
+  chosen_just_in_stretch(
+    made.inner,
+    made.place,
+    made.stored,
+    float,
+    made.reach(),
+    made.exact.bottom(),
+  )
 }
 
 // Rounds a size of `top / bottom` units. The results take their format and their sign from `zero`.

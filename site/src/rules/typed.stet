@@ -4,6 +4,8 @@ import decimal
 import unicode
 import ./ratio { Ratio }
 
+part proofs/typed
+
 // These limits keep the page quick. Any stored value can still be pasted back in full, since the
 // longest has 1,075 digits, and every format can still overflow and underflow.
 const max_digits = 1100
@@ -25,7 +27,7 @@ spec data Parts { has_minus: Bool, whole: [u8], places: [u8], exponent: Int }
 
 const exponent_marks = ascii_set("eE")
 
-spec fn are_digits(text: [u8]) -> Bool {
+pub spec fn are_digits(text: [u8]) -> Bool {
   every c in text { '0' <= c <= '9' }
 }
 

@@ -1,6 +1,6 @@
 part of mark
 
-proof fn trailing_zeros_add_nothing(digits: [u8], zeros: Int) {
+pub proof fn trailing_zeros_add_nothing(digits: [u8], zeros: Int) {
   require zeros >= 0
   claim value_of_digits(digits + repeated_byte('0', zeros), 10)
     == value_of_digits(digits, 10) * big.power(10, zeros)

@@ -7,7 +7,7 @@ proof fn fits_in_digits(number: Int, count: Int) {
   if number >= 10 { fits_in_digits(number / 10, count - 1) }
 }
 
-proof fn leading_zeros_add_nothing(zeros: Int, digits: [u8]) {
+pub proof fn leading_zeros_add_nothing(zeros: Int, digits: [u8]) {
   require zeros >= 0
   claim value_of_digits(repeated_byte('0', zeros) + digits, 10) == value_of_digits(digits, 10)
 }

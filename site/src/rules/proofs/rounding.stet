@@ -161,7 +161,14 @@ spec fn has_same_size(one: Float, other: Float) -> Bool {
   one.scale == other.scale and one.fraction == other.fraction
 }
 
-proof fn chosen_just_in_stretch(inner: Float, place: Place, stored: Float, float: Float, top: Int, bottom: Int) {
+proof fn chosen_just_in_stretch(
+  inner: Float,
+  place: Place,
+  stored: Float,
+  float: Float,
+  top: Int,
+  bottom: Int,
+) {
   require bottom > 0, is_placed(top, bottom, inner, place), is_chosen(stored, inner, place)
   require float.format == inner.format, float.is_finite(), not float.is_zero()
   claim has_same_size(stored, float) == is_in_stretch(top, bottom, float)
@@ -183,7 +190,8 @@ proof fn chosen_just_in_stretch(inner: Float, place: Place, stored: Float, float
     sizes_grow(inner.next(), below)
     sizes_grow(float.next(), inner)
     prove not has_same_size(stored, float)
-    prove inner.next().is_finite() and inner.next().size() <= below.size() or float.next().size() <= inner.size()
+    prove inner.next().is_finite() and inner.next().size() <= below.size()
+      or float.next().size() <= inner.size()
     prove top < below.size() * bottom or float.next().size() * bottom <= top
     prove not is_in_stretch(top, bottom, float)
   }

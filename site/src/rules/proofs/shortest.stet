@@ -413,3 +413,70 @@ proof fn first_found_is_shortest(found: Figures, trimmed: Figures, count: Int, a
     if other.digits < big.power(10, count) { equal_beats_too(found, trimmed, other, answer) }
   }
 }
+
+// Any way of writing the same number is stored as the answer too.
+pub proof fn rounding_gives(figures: Figures, answer: Float) {
+  require figures.is_stored_as(answer)
+  claim every made: Rounding {
+    if made.is_correct(answer.format) and made.exact.is_worth(figures.top(), figures.bottom()) {
+      made.stored == answer
+    }
+  } by {
+    rounding_agrees(figures, made, answer)
+  }
+}
+
+proof fn ten_outgrows_eight(tens: Int) {
+  require tens >= 0
+  claim big.power(2, 3 * tens) <= big.power(10, tens)
+
+  if tens > 0 {
+    ten_outgrows_eight(tens - 1)
+    big.exponents_add(2, 3, 3 * (tens - 1))
+  }
+}
+
+proof fn stretch_is_bounded(answer: Float) {
+  require answer.is_finite()
+
+  spec halvings = answer.format.unit_halvings()
+  claim halvings <= 1074 and answer.next().size() <= big.power(2, 1024) * one_in_units(answer)
+
+  spec format = answer.format
+  prove format.max_exponent() <= 1023
+      and format.special_scale() == 2 * format.max_exponent() + 1 by {
+    cases format.scale_bits
+  }
+
+  rounding.sizes_grow(answer.next(), format.infinity())
+  prove answer.next().size() <= format.infinity().size()
+  big.power_of_two_is_shift(format.precision_bits)
+  big.exponents_add(2, format.precision_bits, format.special_scale() - 1)
+  big.power_of_two_is_monotonic(format.precision_bits + format.special_scale() - 1, 1024 + halvings)
+  big.exponents_add(2, 1024, halvings)
+}
+
+// Nothing that's stored has an exponent anywhere near the limit on what can be typed.
+pub proof fn tens_are_few(figures: Figures, answer: Float) {
+  require figures.is_stored_as(answer)
+  claim -500 <= figures.tens <= 500
+
+  stretch_is_bounded(answer)
+  rounding.sizes_grow(answer, answer.next())
+  rounding.sizes_grow(answer.previous(), answer)
+  spec halvings = answer.format.unit_halvings()
+  if figures.tens > 500 {
+    ten_outgrows_eight(figures.tens)
+    big.power_of_two_is_monotonic(1024, 3 * figures.tens)
+    prove figures.digits * up(figures.tens) >= big.power(2, 1024)
+    prove figures.reach(answer) >= answer.next().size()
+  } else if figures.tens < -500 {
+    ten_outgrows_eight(-figures.tens)
+    big.exponents_add(2, 64, halvings)
+    big.power_of_two_is_monotonic(64 + halvings, -3 * figures.tens)
+    big.power_of_two_is_shift(64)
+    prove 2 * figures.reach(answer) < big.power(2, 64) * one_in_units(answer)
+    prove 2 * figures.reach(answer) < figures.bottom()
+    prove answer.size() >= 1
+  }
+}
