@@ -84,6 +84,7 @@ pub fn for_answer(answer: Float) -> Figures {
 
   first_place = rough.magnitude(answer.value())
   for count in 1..=most_digits {
+    // No shorter decimal is stored as the answer, and the last count always finds one.
     invariant count <= most_digits and needs_digits(answer, count)
 
     found = nearest_with(count, first_place, answer) else continue
@@ -122,8 +123,6 @@ fn nearest_with(count: Int, first_place: Int, answer: Float) -> Figures? {
   versus_half = division.remainder.add(division.remainder).compare(size.denominator)
   goes_out = versus_half > 0 or versus_half == 0 and digits % 2 == 1
   (nearer, farther) = if goes_out { (outer, inner) } else { (inner, outer) }
-  prove inner.miss(answer) == division.remainder.value()
-  prove outer.miss(answer) == size.denominator.value() - division.remainder.value()
   proof two_are_enough(inner, outer, nearer, farther, count, answer)
   if reads_back(nearer, answer) { return nearer }
   if reads_back(farther, answer) { farther } else { none }

@@ -13,12 +13,8 @@ proof fn point_keeps_value(digits: [u8], first_place: Int) {
     == value_of_digits(digits, 10) * big.power(10, max(tens, 0))
 
   if first_place < 0 {
-    prove whole + places == repeated_byte('0', -first_place) + digits
     notation.leading_zeros_add_nothing(-first_place, digits)
-  } else if first_place < digits.size {
-    prove whole + places == digits
-  } else {
-    prove whole + places == digits + repeated_byte('0', tens)
+  } else if tens > 0 {
     mark.trailing_zeros_add_nothing(digits, tens)
   }
 }
@@ -28,7 +24,6 @@ proof fn spelling_is_worth(printed: Str, figures: Figures) {
   claim typed.parse(printed).has_minus == figures.is_negative
   claim typed.parse(printed).value.is_worth(figures.top(), figures.bottom())
 
-  decimal_back(figures.digits)
   point_keeps_value(decimal(figures.digits), first_place_of(figures) - exponent_of(figures))
   typed.spelling_is_read(
     printed,
@@ -37,12 +32,4 @@ proof fn spelling_is_worth(printed: Str, figures: Figures) {
     places_of(figures),
     exponent_of(figures),
   )
-  if exponent_of(figures) == 0 and figures.tens > 0 {
-    prove places_of(figures).size == 0
-    prove value_of_digits(whole_of(figures) + places_of(figures), 10)
-      == figures.digits * big.power(10, figures.tens)
-  } else {
-    prove exponent_of(figures) - places_of(figures).size == figures.tens
-    prove value_of_digits(whole_of(figures) + places_of(figures), 10) == figures.digits
-  }
 }

@@ -180,19 +180,13 @@ proof fn chosen_just_in_stretch(
   sizes_grow(below, float)
   sizes_grow(float, float.next())
   prove below.size() * bottom < float.size() * bottom < float.next().size() * bottom
-  if has_same_size(inner, float) {
-    prove inner.size() == float.size() and inner.next().size() == float.next().size()
-    prove has_same_size(stored, float) == is_in_stretch(top, bottom, float)
-  } else if has_same_size(inner, below) {
-    prove inner.size() == below.size() and inner.next().size() == float.size()
-    prove has_same_size(stored, float) == is_in_stretch(top, bottom, float)
-  } else {
+
+  // A number that's in neither of the gaps beside this one is stored as something else.
+  if not has_same_size(inner, float) and not has_same_size(inner, below) {
     sizes_grow(inner.next(), below)
     sizes_grow(float.next(), inner)
     prove not has_same_size(stored, float)
     prove inner.next().is_finite() and inner.next().size() <= below.size()
       or float.next().size() <= inner.size()
-    prove top < below.size() * bottom or float.next().size() * bottom <= top
-    prove not is_in_stretch(top, bottom, float)
   }
 }

@@ -31,16 +31,10 @@ proof fn tens_add(tens: Int, more: Int) {
   require more >= 0
   claim up(tens + more) * down(tens) == up(tens) * down(tens + more) * big.power(10, more)
 
-  if tens >= 0 {
-    big.exponents_add(10, tens, more)
-  } else if tens + more >= 0 {
-    big.exponents_add(10, tens + more, -tens)
-  } else {
-    big.exponents_add(10, -tens - more, more)
-  }
+  if tens >= 0 { big.exponents_add(10, tens, more) }
 }
 
-// Two fractions that are equal are on the same side of any whole number.
+// If a fraction reaches a whole number, so does any that's at least as large.
 proof fn order_follows_value(top: Int, bottom: Int, other_top: Int, other_bottom: Int, limit: Int) {
   require bottom > 0, other_bottom > 0, top * other_bottom <= other_top * bottom
   claim if limit * bottom <= top { limit * other_bottom <= other_top }
@@ -89,10 +83,9 @@ proof fn reaches_further(size: Int, one: Int, tens: Int, more: Int) {
     == (size * down(tens) >= big.power(10, more) * (one * up(tens)))
 
   tens_add(tens, more)
-  spec a = size * down(tens + more) - one * up(tens + more)
-  spec b = size * down(tens) - big.power(10, more) * (one * up(tens))
-  prove a * down(tens) == b * down(tens + more)
-  prove (a >= 0) == (b >= 0)
+  spec spare = size * down(tens + more) - one * up(tens + more)
+  spec scaled_spare = size * down(tens) - big.power(10, more) * (one * up(tens))
+  prove (spare >= 0) == (scaled_spare >= 0)
 }
 
 proof fn quotient_has_count(digits: Int, tens: Int, count: Int, answer: Float) {
@@ -104,10 +97,9 @@ proof fn quotient_has_count(digits: Int, tens: Int, count: Int, answer: Float) {
   claim big.power(10, count - 1) <= digits < big.power(10, count)
   claim digits < 100_000_000_000_000_000
 
-  prove answer.size() > 0
   reaches_further(answer.size(), one_in_units(answer), tens, count - 1)
   reaches_further(answer.size(), one_in_units(answer), tens, count)
-  prove big.power(10, count) <= 100_000_000_000_000_000 by { cases count }
+  prove big.power(10, count) <= 100_000_000_000_000_000
 }
 
 // These are the two decimals of `count` digits that the answer lies between.
@@ -138,7 +130,6 @@ proof fn compare_digits(coarse: Figures, fine: Figures, answer: Float) {
 
   tens_add(fine.tens, coarse.tens - fine.tens)
   spec unit = up(fine.tens) * down(coarse.tens) * one_in_units(answer)
-  prove unit > 0
   prove excess(coarse, fine, answer) == more * unit
 }
 
@@ -151,19 +142,9 @@ proof fn none_between(inner: Figures, outer: Figures, other: Figures, count: Int
   if other.tens >= inner.tens {
     compare_digits(other, inner, answer)
     compare_digits(other, outer, answer)
-    spec shift = big.power(10, other.tens - inner.tens)
-    prove if other.tens > inner.tens {
-      other.digits * shift == 10 * (other.digits * big.power(10, other.tens - inner.tens - 1))
-    }
-
-    prove if other.tens == inner.tens { other.digits * shift == other.digits }
   } else {
     compare_digits(inner, other, answer)
-    compare_digits(outer, other, answer)
-    prove big.power(10, inner.tens - other.tens) >= 10
     prove inner.digits * big.power(10, inner.tens - other.tens) >= inner.digits * 10
-    prove outer.digits * big.power(10, inner.tens - other.tens) >= outer.digits * 10
-    prove inner.digits * 10 > other.digits
   }
 }
 
@@ -177,11 +158,7 @@ proof fn nearer_is_stored(near: Figures, far: Figures, answer: Float) {
   claim far.miss(answer) * near.bottom()
     == near.miss(answer) * far.bottom() + excess(far, near, answer).abs()
 
-  rounding.sizes_grow(answer.previous(), answer)
   rounding.sizes_grow(answer, answer.next())
-  prove answer.previous().size() * near.bottom()
-    < answer.size() * near.bottom()
-    < answer.next().size() * near.bottom()
   if excess(far, near, answer) <= 0 and near.reach(answer) <= answer.size() * near.bottom() {
     stretch_keeps_order(far.reach(answer), far.bottom(), near.reach(answer), near.bottom(), answer)
     order_follows_value(
@@ -191,8 +168,6 @@ proof fn nearer_is_stored(near: Figures, far: Figures, answer: Float) {
       near.bottom(),
       answer.size(),
     )
-    prove far.miss(answer) == answer.size() * far.bottom() - far.reach(answer)
-    prove near.miss(answer) == answer.size() * near.bottom() - near.reach(answer)
   } else {
     stretch_keeps_order(near.reach(answer), near.bottom(), far.reach(answer), far.bottom(), answer)
     order_follows_value(
@@ -202,8 +177,6 @@ proof fn nearer_is_stored(near: Figures, far: Figures, answer: Float) {
       far.bottom(),
       answer.size(),
     )
-    prove far.miss(answer) == far.reach(answer) - answer.size() * far.bottom()
-    prove near.miss(answer) == near.reach(answer) - answer.size() * near.bottom()
   }
 }
 
@@ -241,7 +214,6 @@ proof fn one_of_two_beats(
   none_between(inner, outer, other, count, answer)
   spec beside = if excess(other, inner, answer) <= 0 { inner } else { outer }
   nearer_is_stored(beside, other, answer)
-  prove beside.beats(other, answer)
   if found != beside {
     prove found == nearer and beside == farther
     beats_through(nearer, farther, other, answer)
@@ -267,18 +239,7 @@ proof fn gaps_are_wide(answer: Float) {
   claim answer.size() <= (1 << 53) * (answer.size() - answer.previous().size())
   claim answer.size() <= (1 << 53) * (answer.next().size() - answer.size())
 
-  spec gap = big.power(2, max(answer.scale, 1) - 1)
   prove answer.format.fraction_count() <= 1 << 52
-  prove answer.next().size() - answer.size() == gap
-  prove answer.size() <= (1 << 53) * gap
-  if answer.fraction == 0 and answer.scale > 1 {
-    spec half = big.power(2, answer.scale - 2)
-    prove gap == 2 * half
-    prove answer.size() - answer.previous().size() == half
-    prove answer.size() <= (1 << 52) * gap
-  } else {
-    prove answer.size() - answer.previous().size() == gap
-  }
 }
 
 // 10¹⁶ is more than 2⁵³, so decimals of 17 digits are closer together than stored numbers are.
@@ -295,15 +256,8 @@ proof fn most_digits_are_enough(
 
   gaps_are_wide(answer)
   spec step = up(inner.tens) * one_in_units(answer)
-  spec bottom = inner.bottom()
-  prove inner.digits >= 10_000_000_000_000_000
   prove inner.reach(answer) >= 10_000_000_000_000_000 * step
-  prove outer.reach(answer) == inner.reach(answer) + step
   prove 2 * nearer.miss(answer) <= step
-  prove answer.size() * bottom <= (1 << 53) * (answer.size() - answer.previous().size()) * bottom
-  prove answer.size() * bottom <= (1 << 53) * (answer.next().size() - answer.size()) * bottom
-  prove step < (answer.size() - answer.previous().size()) * bottom
-  prove step < (answer.next().size() - answer.size()) * bottom
 }
 
 proof fn two_are_enough(
@@ -349,7 +303,6 @@ proof fn zero_can_go(long: Figures, short: Figures, answer: Float) {
   require long.digits == 10 * short.digits, short.tens == long.tens + 1
   claim short.is_stored_as(answer) and excess(short, long, answer) == 0
 
-  compare_digits(short, long, answer)
   stretch_follows_value(
     long.reach(answer),
     long.bottom(),
@@ -363,13 +316,7 @@ proof fn equal_beats_too(one: Figures, equal: Figures, other: Figures, answer: F
   require one.beats(other, answer), excess(equal, one, answer) == 0
   claim equal.beats(other, answer)
 
-  spec a = one.reach(answer) - answer.size() * one.bottom()
-  spec b = equal.reach(answer) - answer.size() * equal.bottom()
-  prove a * equal.bottom() == b * one.bottom()
   prove one.miss(answer) * equal.bottom() == equal.miss(answer) * one.bottom()
-  prove (one.miss(answer) * other.bottom() - other.miss(answer) * one.bottom()) * equal.bottom()
-    == (equal.miss(answer) * other.bottom() - other.miss(answer) * equal.bottom()) * one.bottom()
-  prove excess(one, other, answer) * equal.bottom() == excess(equal, other, answer) * one.bottom()
 }
 
 proof fn first_found_is_shortest(found: Figures, trimmed: Figures, count: Int, answer: Float) {
@@ -390,8 +337,7 @@ proof fn first_found_is_shortest(found: Figures, trimmed: Figures, count: Int, a
     }
   }
 
-  if found.digits == 10 { zero_can_go(found, trimmed, answer) }
-  prove trimmed.is_stored_as(answer) and trimmed.digits >= big.power(10, count - 1)
+  // Any other zero at the end could be dropped, to give a shorter decimal than there is.
   if found.digits != 10 and found.digits % 10 == 0 {
     spec short = Figures { ..found, digits: found.digits / 10, tens: found.tens + 1 }
     zero_can_go(found, short, answer)
@@ -400,9 +346,7 @@ proof fn first_found_is_shortest(found: Figures, trimmed: Figures, count: Int, a
     zero_can_go(short, shorter, answer)
   }
 
-  prove trimmed.digits % 10 != 0 and trimmed.digits < big.power(10, count)
   length_is_within(trimmed.digits, count)
-  length_is_within(trimmed.digits, count - 1)
   prove every other: Figures {
     if other.is_stored_as(answer) {
       count < other.length() or count == other.length() and trimmed.beats(other, answer)
@@ -430,10 +374,7 @@ proof fn ten_outgrows_eight(tens: Int) {
   require tens >= 0
   claim big.power(2, 3 * tens) <= big.power(10, tens)
 
-  if tens > 0 {
-    ten_outgrows_eight(tens - 1)
-    big.exponents_add(2, 3, 3 * (tens - 1))
-  }
+  if tens > 0 { ten_outgrows_eight(tens - 1) }
 }
 
 proof fn stretch_is_bounded(answer: Float) {
@@ -443,13 +384,7 @@ proof fn stretch_is_bounded(answer: Float) {
   claim halvings <= 1074 and answer.next().size() <= big.power(2, 1024) * one_in_units(answer)
 
   spec format = answer.format
-  prove format.max_exponent() <= 1023
-      and format.special_scale() == 2 * format.max_exponent() + 1 by {
-    cases format.scale_bits
-  }
-
   rounding.sizes_grow(answer.next(), format.infinity())
-  prove answer.next().size() <= format.infinity().size()
   big.power_of_two_is_shift(format.precision_bits)
   big.exponents_add(2, format.precision_bits, format.special_scale() - 1)
   big.power_of_two_is_monotonic(format.precision_bits + format.special_scale() - 1, 1024 + halvings)
@@ -466,7 +401,6 @@ pub proof fn tens_are_few(figures: Figures, answer: Float) {
   rounding.sizes_grow(answer.previous(), answer)
   spec halvings = answer.format.unit_halvings()
   if figures.tens > 500 {
-    ten_outgrows_eight(figures.tens)
     big.power_of_two_is_monotonic(1024, 3 * figures.tens)
     prove figures.digits * up(figures.tens) >= big.power(2, 1024)
     prove figures.reach(answer) >= answer.next().size()
@@ -474,9 +408,6 @@ pub proof fn tens_are_few(figures: Figures, answer: Float) {
     ten_outgrows_eight(-figures.tens)
     big.exponents_add(2, 64, halvings)
     big.power_of_two_is_monotonic(64 + halvings, -3 * figures.tens)
-    big.power_of_two_is_shift(64)
     prove 2 * figures.reach(answer) < big.power(2, 64) * one_in_units(answer)
-    prove 2 * figures.reach(answer) < figures.bottom()
-    prove answer.size() >= 1
   }
 }

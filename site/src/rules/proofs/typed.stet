@@ -28,15 +28,13 @@ pub proof fn spelling_is_read(
 
   spec front = if places.is_empty() { whole } else { whole + "." + places }
   spec back: [u8] = if exponent == 0 { [] } else { "e" + signed_decimal(exponent) }
-  prove are_plain(front)
-  prove are_plain(back)
-  prove are_plain(front + back)
   nothing_is_trimmed(text, has_minus, front + back)
   plain_has_no_minus(front + back)
   minus_is_replaced(front + back)
   parts_are_found(has_minus, whole, places, front, back, exponent)
 }
 
+// This range has every character of a spelling but its sign, and no space.
 spec fn are_plain(text: [u8]) -> Bool {
   every c in text { '-' <= c <= 'e' }
 }
@@ -54,10 +52,6 @@ proof fn plain_has_no_minus(body: [u8]) {
 proof fn minus_is_replaced(body: [u8]) {
   require are_plain(body)
   claim ("−" + body).replace("−", "-") == "-" + body
-
-  plain_has_no_minus(body)
-  prove ("−" + body).find_bytes("−") == some(0)
-  prove ("−" + body)[3..] == body
 }
 
 proof fn parts_are_found(
@@ -81,13 +75,8 @@ proof fn parts_are_found(
 
   spec unsigned = front + back
   prove unsigned[0] == whole[0]
-  prove text.starts_with("-") == has_minus and not text.starts_with("+")
-  prove (if has_minus { text[1..] } else { text }) == unsigned
-  prove every c in front { c == '.' or '0' <= c <= '9' }
   prove unsigned.find_in_or_end(exponent_marks) == front.size
   prove unsigned[..front.size] == front
-  int_reads_back(exponent, 0)
   prove if not back.is_empty() { unsigned[front.size + 1..] == signed_decimal(exponent) }
   prove not whole.has('.')
-  cut_join(whole, '.', places)
 }
