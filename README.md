@@ -187,6 +187,15 @@ in site/src/rules, and they stop at the values that the views are given.
   same operation and the same Times, and follows the same rules. (run.stet)
 - **The written digits.** The sign and the groups of digits that are written for a number are worth
   exactly that number. Joining them with a point, a line or a slash is only tested. (notation.stet)
+- **What a program prints.** For any finite answer, the printed text can be typed back, and with the
+  same bits it's stored as exactly that answer, even −0. Unless the answer is zero, no decimal with
+  fewer significant digits is stored as it, none with as many is nearer, and any other that's as near
+  ends in an odd digit. The search tries each decimal by rounding it, and always finds one within 17
+  digits. They don't end in a zero, and get their point, any zeros before it and any exponent as
+  rule 18 says. Writing ∞ and NaN is only tested. (shortest.stet, printing.stet)
+- **The hidden error.** Printing is judged to hide the error just when the printed decimal equals the
+  true answer and the computer's answer doesn't. The true answer would then be stored as the
+  computer's. (printing.stet)
 
 One thing is checked as the page runs. The library's greatest common divisor isn't proved, so a
 fraction is only reduced by it after a check that it divides both parts. (ratio.stet)
@@ -197,17 +206,18 @@ Besides what's named above:
 
 - That the layout and its special cases are IEEE 754's, such as when infinities give NaN, and the
   sign of a sum that's exactly zero. Halves, doubles and whole runs of doubles are compared with the
-  machine's own arithmetic.
+  machine's own arithmetic, and the digits that a double prints with the machine's own.
 - When digits are written as ending, as repeating or as a fraction, and the sizes that say "about".
+  That includes all of rule 20: which true answers the list rounds, and to what.
 - The positions on the number line, and which other ticks get a letter.
 - Everything that's drawn, and that the page doesn't panic. Page tests read back the figures and the
   words beside them, and check on generated calculations that the figures shown add up. In Chromium
   they measure the arrows, the band's marks, the chart's points and the line over repeating digits.
-  At several widths they check rule 9, that the chart and the list fit, and that the step's slider
-  stays still. test/colors.mjs checks that that line, the mark and the parts of the number line and
-  the chart stand out, in light, dark and high-contrast colors. test/print.mjs prints to a PDF with
-  backgrounds off, and finds the line's ticks, arrows and blue stretch there, and the chart's points
-  and lines.
+  At several widths they check rule 9, that the chart, the list and what a program prints all fit,
+  and that the step's slider stays still. test/colors.mjs checks that that line, the mark and the
+  parts of the number line and the chart stand out, in light, dark and high-contrast colors.
+  test/print.mjs prints to a PDF with backgrounds off, and finds the line's ticks, arrows and blue
+  stretch there, and the chart's points and lines.
 
 ## The code
 
