@@ -1,4 +1,4 @@
-.plot { --axis: 9.25rem; position: relative; height: 12.9rem; container-type: inline-size; }
+.plot { --axis: 9.25rem; position: relative; height: 12.9rem; container-type: inline-size; break-inside: avoid; }
 .plot > *, .pin span, .arrow span, .arrow::after, .pin::after { position: absolute; }
 
 /* The ticks and arrows are backgrounds, which a high-contrast mode or a printer would leave out. */
