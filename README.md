@@ -119,8 +119,10 @@ Where the brief is silent, these were the choices.
 
 ## What's proved
 
-These hold for every number and every choice of bits, in any call that doesn't panic. The claims are
-in site/src/rules, and they stop at the values that the views are given.
+These hold for every number and every choice of bits, unless the page panics, which means that it
+stops with an internal error. The claims are in site/src/rules, and they cover the arithmetic alone.
+That the page gives it the right numbers, bits and step, and shows each result in the right place, is
+only tested.
 
 - **Reading.** Once the spaces around it are dropped and "−" is read as "-", every decimal within the
   limits above is read at exactly its value, and anything else is refused. Which advice a refusal
@@ -129,60 +131,61 @@ in site/src/rules, and they stop at the values that the views are given.
   and if another is as near, the chosen one is even. Overflow and underflow happen at exactly the
   limits above. Rounding never changes a sign, even that of an overflow or of a typed zero.
   (rounding.stet, run.stet)
-- **The decision.** The two neighbors have nothing storable between them, and the number lies from
-  one up to the other, unless it's beyond the largest scale. Its place before, at or past halfway is
-  the true one, and picks the neighbor that's stored. (rounding.stet)
-- **The doubling.** Every number has a working, except zero and one that's beyond the largest scale.
+- **The decision.** A number lies between its two neighbors or on one of them, unless it's beyond the
+  largest scale, and nothing storable lies between the two. It's rightly judged to be before, at or
+  past halfway, and that decides which neighbor is stored. (rounding.stet)
+- **The doubling.** It's worked out for every number but zero and those beyond the largest scale.
   Each doubling or halving follows from the one before, and any that are left out are counted. The
-  digits and the scale are those of the neighbor nearer to zero, and what's left over is exactly the
-  number's share of the way to the other. Two steps that are said to be the same are. That a repeat
-  is noticed is only tested. (doubling.stet)
+  digits and the scale are those of the neighbor nearer to zero, and what's left over is exactly how
+  far the number lies toward the other. Two doublings that are called the same really are, but that a
+  repeat is always noticed is only tested. (doubling.stet)
 - **The bits.** A stored number's size is its binary digits times 2 to its exponent. Writing those
   digits out is only tested. (float.stet)
 - **The operation.** On two finite stored numbers, other than in a division by zero, it gives their
   exact result, rounded as above. A division by zero gives NaN if what's divided is zero or NaN, and
   otherwise an infinity. Unless the result is NaN, a product or a quotient has the usual sign, and an
   infinity that's added or subtracted points the right way. An infinite input never gives a finite
-  answer, except that a finite number divided by one is zero. (operation.stet)
+  answer, except that a finite number divided by an infinity is zero. (operation.stet)
 - **The run.** Each step is that operation on exactly what the step before stored and the stored
   second number, and its outcome is the same however many steps follow. Its true answer is what that
   many exact steps give from the typed numbers. After a stuck step, the answer never changes.
   (run.stet, operation.stet, calculation.stet)
-- **Times.** The most allowed is that of rule 11, and no more than that is accepted. A number is
-  accepted just when it's a whole one from 1 to there. Getting that number from the box's text is
-  only tested. (times.stet)
+- **Times.** A number is accepted just when it's a whole one from 1 to the limit of rule 11. Getting
+  that number from the box's text is only tested. (times.stet)
 - **The chosen step.** It's the one that was asked for if that's in the run, and otherwise the last.
   The list has ten steps in a row, or all if there are fewer, with that one among them. (run.stet)
-- **What's named.** The list of things to name has an overflow, an underflow, a division by zero or
-  a NaN just when one has happened by the chosen step, and likewise a stuck step if there's more
-  than one step. Each is there once, for the number that it happened to, with its first step. An
-  answer is never infinite or NaN without an overflow or a division by zero in that list.
-  (naming.stet, run.stet)
-- **The chart.** A step has a point just when there's a true answer and the computer's is finite,
-  and the error that's found for it is the computer's minus the true one. Once an answer isn't
-  finite, no later one is. Where the points go is only tested. (chart.stet, errors.stet, run.stet)
-- **The errors.** At any step, when there's a true answer and the computer's is a finite rounded
-  result, the two errors and the total are the differences that rule 4 gives, and they add up. If
-  there's no true answer, or the computer's is infinite or NaN, the total has no figure. If the
-  stored numbers have no exact result, neither of the two errors has one. (errors.stet)
+- **What's named.** An overflow, an underflow, a division by zero or a NaN is named just when it has
+  happened by the chosen step, and so is a stuck step when Times is over 1. Each is named once, for
+  the number that it happened to, with its first step. If the chosen step's answer is infinite or
+  NaN, an overflow or a division by zero is named. (naming.stet, run.stet)
+- **The chart.** A step has a point just when there's a true answer and the computer's is finite.
+  Its error is the computer's answer minus the true one. After an infinity or a NaN, no answer is
+  finite. Where the points go, and which errors the axis gives as the highest and the lowest, are
+  only tested. (chart.stet, errors.stet, run.stet)
+- **The errors.** At any step that has a true answer and a finite computer's answer, the two errors
+  and the total are the differences that rule 4 gives, and they add up. At any other step, no number
+  is given for the total. If the stored numbers have no exact result, none is given for the two
+  errors either. (errors.stet)
 - **The verdict.** An answer is judged exactly right just when it is. A wrong, finite one is judged
-  the nearest just when the true answer would be stored as the same value. A right one is judged to
-  fit just when neither input, and no step so far, was rounded. (verdict.stet, run.stet)
+  as near as these bits can get just when the true answer would be stored as the same value. A right
+  one is judged to fit just when neither input, and no step so far, was rounded. (verdict.stet,
+  run.stet)
 - **The mark.** A finite answer that has a true one to compare is marked just when the two differ,
   and no other answer is. The mark starts at the place of the total error's first nonzero digit, or
   covers every digit if that place is further left. With any added zeros, the sign and the digits are
   still exactly the stored value, and zeros only go as far as the first marked place. (mark.stet)
 - **The tie.** A result is called a tie just when it's halfway between two finite neighbors, and the
   answer is then the even one of the two. (rounding.stet)
-- **The ticks.** A stretch that holds up to 255 storable numbers has one tick for each, in order, and
-  no others. A longer one has just its first and last. The close-up is never that long until it's
-  zoomed out, and at any zoom it holds the exact result's finite neighbors, or the result itself if
-  that's storable. A number is in view just when it lies in the stretch. A finite answer in the
-  stretch is among the lettered ticks, with its own bits. (number_line.stet)
-- **The gaps.** A line has the marks of rule 8 just when it holds every number and more than 255 of
-  them. The gap doubles at each mark, on both sides of zero. If it doubles anywhere else, there are
-  four marks on each side, all farther out. The smallest and the largest gap are the true ones.
-  (gaps.stet, number_line.stet)
+- **The ticks.** A number line with up to 255 storable numbers has one tick for each, in order, and
+  no others. A longer one has just its first and last. The first line is never that long until it's
+  zoomed out, and at any zoom it includes the exact result's finite neighbors, or the result itself
+  if that's storable. A number is judged off the line just when it's past an end. A finite answer on
+  the line has a lettered tick, with its own bits. (number_line.stet)
+- **The gaps.** A line has the marks of rule 8 just when it runs from −∞ to ∞, as "Show all" does, and
+  has more than 255 storable numbers. The marks are at the four places farthest from zero on each
+  side where the gap doubles, or at all of them if there are fewer. The smallest and the largest gap
+  are the true ones. That only "Show all" gets marks isn't proved, and a second line sometimes
+  gets them too (see REVIEWS.md). (gaps.stet, number_line.stet)
 - **The other sizes.** Each starts again from the numbers as they were typed, with their signs, the
   same operation and the same Times, and follows the same rules. (run.stet)
 - **The written digits.** The sign and the groups of digits that are written for a number are worth
@@ -190,26 +193,28 @@ in site/src/rules, and they stop at the values that the views are given.
 - **What a program prints.** For any finite answer, the printed text can be typed back, and with the
   same bits it's stored as exactly that answer, even −0. Unless the answer is zero, no decimal with
   fewer significant digits is stored as it, none with as many is nearer, and any other that's as near
-  ends in an odd digit. The search tries each decimal by rounding it, and always finds one within 17
-  digits. They don't end in a zero, and get their point, any zeros before it and any exponent as
-  rule 18 says. Writing ∞ and NaN is only tested. (shortest.stet, printing.stet)
+  ends in an odd digit. It has at most 17 significant digits, and is written as rule 18 says. Writing
+  ∞ and NaN is only tested. (shortest.stet, printing.stet)
 - **The hidden error.** Printing is judged to hide the error just when the printed decimal equals the
-  true answer and the computer's answer doesn't. The true answer would then be stored as the
-  computer's. (printing.stet)
+  true answer and the computer's answer doesn't. Storing the true answer directly would then give the
+  computer's answer. (printing.stet)
 
-One thing is checked as the page runs. The library's greatest common divisor isn't proved, so a
-fraction is only reduced by it after a check that it divides both parts. (ratio.stet)
+Two things are checked on every call, and not proved. The library's greatest common divisor has to
+divide both parts of a fraction, or the fraction is left unreduced. And the digits of a typed or
+stored number have to end, or the page panics as it finds the limit on Times or the mark. (ratio.stet,
+times.stet, mark.stet)
 
 ## What's only tested
 
 Besides what's named above:
 
-- That the layout and its special cases are IEEE 754's, such as when infinities give NaN, and the
+- That the bits and their special cases follow IEEE 754, such as when infinities give NaN, and the
   sign of a sum that's exactly zero. Halves, doubles and whole runs of doubles are compared with the
   machine's own arithmetic, and the digits that a double prints with the machine's own.
 - When digits are written as ending, as repeating or as a fraction, and the sizes that say "about".
   That includes all of rule 20: which true answers the list rounds, and to what.
-- The positions on the number line, and which other ticks get a letter.
+- Where things go on the number line, including the blue stretch that rounds to the computer's
+  answer. Also when there's a second line, and which other ticks get a letter.
 - Everything that's drawn, and that the page doesn't panic. Page tests read back the figures and the
   words beside them, and check on generated calculations that the figures shown add up. In Chromium
   they measure the arrows, the band's marks, the chart's points and the line over repeating digits.
