@@ -43,3 +43,50 @@ None of these breaks a rule, but each could trouble a student.
 - **A bad value in a link is replaced without a word.** `/?scale=11&precision=53` is a likely slip for
   a double. It gives 8 bits of precision, so 0.1 + 0.2 prints 0.301, while the address still says 53.
   The sliders do show the bits that were used.
+
+## 2027-01-08, at 5d941c0
+
+I looked where the review above didn't, and found one bug, on paper. I found no lost input and no
+panic. The code hasn't changed since that review, so its bug and its points are still open.
+
+**What I tried,** all on the built page in Chromium:
+
+- Printing to PDF with backgrounds off, on Letter and A4: every example as it is, and at seven values
+  of Times from 2 to 10. I searched each PDF for text drawn over text, and looked at several.
+- About 10,000 random changes, in sessions that never reloaded, at 320 to 1,000 pixels: the boxes,
+  bits, steps, examples, zoom, tabs, Back and Forward. After most of them I checked the line's ticks,
+  pins, blue stretch and table at the current zoom, and the open tab's candidates and bits, against a
+  separate exact model. After every sixth I compared the page with a fresh load of its address.
+- Real keys, mouse and touch: quick presses and clicks, changing Times or the example while a heavy
+  run is busy, dragging a slider away and back, editing in the middle of a number, and undo.
+- Exponents and steps at the limits of 64 bits, and high-contrast colors.
+
+Two mismatches weren't bugs. The address can lag by about half a second after many quick changes.
+And the step's slider goes stale after a script's bare `input` event, but never did with real input.
+
+### Bug
+
+1. **On paper, the "True answer" row can be printed over the last row of the table of ticks.**
+   - Input: click "The same in Python", set Times to 2, and print on A4 with the default margins.
+     That's `/?a=0.1&op=add&b=0.2&times=2&scale=11&precision=52`.
+   - Right: the rows under the line start below the table, as they do on the screen. Stored values
+     are to be shown exactly, and rules 10 and 16 mean the page to be printed.
+   - Seen: on page 3, "True answer", its note and its 0.5 are on top of tick D's exact value, and
+     neither number can be read in full.
+   - It happens on Letter too, as for `/?times=2`, where the heading runs into the letter D and a
+     line strikes through the true answer. Text overlapped in 13 of the 154 PDFs with Times over 1,
+     always with 2 or 3, and in none of the examples as they are. Other fonts may move the page
+     breaks, and so change which inputs show it.
+
+### For the owner to decide
+
+- **On paper with backgrounds off, the chosen operation and size are the palest of their buttons,**
+  so they look like the ones that are switched off. A page break can also cut a row of doublings in
+  two, leaving "0.6 × 2" on one page and "= 1.2" on the next, as for `/?times=2` on Letter.
+- **`/index.html` says "There's nothing at this address",** with a link to the calculator. That
+  matters on a host whose links name the file.
+- **At 320 pixels the third tab can be cut short,** as "Differe" for a subtraction. The tabs do scroll.
+- **The top of the chart's axis can be a hair under the highest error,** without saying "about".
+  README.md names this as only tested, and it takes a contrived input. For
+  `/?a=0.100000000000000000000000000001&op=subtract&b=1e-30&times=5` it says +0.00009765625, which is
+  step 1's error, while step 5's is +0.000097656250000000000000000004.
