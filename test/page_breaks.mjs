@@ -1,11 +1,24 @@
 #!/usr/bin/env node
 // Prints the page on A4 and on Letter, and checks that its page breaks spoil nothing.
 import { closeBrowser, openTab } from "./support/browser.mjs";
-import { hasArea, intersection, printText } from "./support/paper.mjs";
+import { hasArea, intersection, papers, printText } from "./support/paper.mjs";
 
 const squeeze = (text) => text.replace(/\s/g, "");
 
-// This runs in the page. The brackets around repeating digits aren't drawn.
+// Other fonts and other numbers move the breaks. So these pages are pushed down the paper a little
+// at a time, until a break has come at every part of them. The second has long numbers, and a
+// second line.
+const pushed = [
+  ["/?times=2", "A4"],
+  ["/?a=1.0000000000000001e-20&op=subtract&b=1e-20&times=3&step=1&scale=11&precision=52", "Letter"],
+];
+const [pageHeight, pushBy] = [1050, 50];
+
+// These run in the page.
+const examples = () => [...document.querySelectorAll("nav a")].map((link) => link.search);
+const pushDown = (pixels) => (document.querySelector("header").style.paddingTop = `${pixels}px`);
+
+// The brackets around repeating digits aren't drawn.
 function doublingsOnScreen() {
   return [...document.querySelectorAll("#doublings li")].map((doubling) => {
     const drawn = doubling.cloneNode(true);
@@ -70,6 +83,23 @@ try {
     const tab = await openTab(address);
     const bits = await tab.run(() => [...document.querySelectorAll("td .bits")].at(-1).textContent);
     report(`${address} on ${paper}`, ledgerTooHigh(await check(tab, paper, address), squeeze(bits)));
+  }
+
+  for (const example of await (await openTab("/")).run(examples)) {
+    for (const times of ["$&", "times=2", "times=3"]) {
+      const address = `/${example.replace(/times=\d+/, times)}`;
+      const tab = await openTab(address);
+      for (const paper in papers) await check(tab, paper, address);
+      await tab.call("Page.close");
+    }
+  }
+
+  for (const [address, paper] of pushed) {
+    const tab = await openTab(address);
+    for (let pixels = 0; pixels < pageHeight; pixels += pushBy) {
+      await tab.run(pushDown, pixels);
+      await check(tab, paper, `${address}, pushed down ${pixels} pixels,`);
+    }
   }
 } finally {
   await closeBrowser();
