@@ -46,7 +46,9 @@ no server. These commands need Node 22.15 or later, and some tests need Chromium
    gives the smallest and the largest gap.
 9. **From 320 pixels up,** every label on the line stays inside its figure, and boxes that are side by
    side are level.
-10. **A printed page keeps the line's ticks, arrows and blue stretch,** even with backgrounds off.
+10. **A printed page keeps the line's ticks, arrows and blue stretch,** even with backgrounds off. On
+    A4 and on Letter, no text is printed over other text, no part of the page runs into another, and
+    a doubling that fits on a page stays whole.
 11. **Times is a whole number from 1 to 1,000.** For × and ÷, Times multiplied by the digits in the
     second number, as the page would write it out, is 5,000 at most. Any other Times is refused, with
     the most allowed. An address without one means 1.
@@ -222,7 +224,8 @@ Besides what's named above:
   and that the step's slider stays still. test/colors.mjs checks that that line, the mark and the
   parts of the number line and the chart stand out, in light, dark and high-contrast colors.
   test/print.mjs prints to a PDF with backgrounds off, and finds the line's ticks, arrows and blue
-  stretch there, and the chart's points and lines.
+  stretch there, and the chart's points and lines. test/page_breaks.mjs reads where the text lands in
+  110 PDFs, with breaks all down the page, and checks that none overlaps and no doubling is cut.
 
 ## The code
 

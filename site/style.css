@@ -29,3 +29,11 @@ button[aria-pressed="true"] { background: var(--primary); color: var(--primary-f
 .figures :is(td, th) { height: auto; padding-block: 0.3rem; font-size: 0.85rem; background: none; }
 .figures td { white-space: normal; }
 .figures .exact { word-break: break-all; }
+
+/* When a page break moves something down inside a grid, Chromium can leave what follows where it
+   was, and print one over the other. So on paper, a grid is either kept on one page or, if it can
+   be taller than that, laid out as plain blocks. */
+@media print {
+  .results > section { display: block; }
+  .results > section > :not(:first-child) { margin-top: 0.9rem; }
+}

@@ -34,3 +34,9 @@ footer { font-size: 0.85rem; }
   main { grid-template-columns: minmax(0, 1fr); padding-inline: 1rem; }
   .controls { grid-template-columns: repeat(auto-fit, minmax(min(16rem, 100%), 1fr)); }
 }
+
+@media print {
+  main, .results { display: block; }
+  .controls { margin-block: 1.5rem; break-inside: avoid; }
+  .results > :global(* + *) { margin-top: 2rem; }
+}

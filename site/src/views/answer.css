@@ -16,3 +16,10 @@ mark { border-radius: 0.2rem; background: var(--destructive-soft); color: var(--
   dl { grid-template-columns: minmax(0, 1fr); }
   dd { font-size: 1.5rem; }
 }
+
+@media print {
+  dl { display: block; break-inside: avoid; }
+  dt { float: left; clear: left; width: 9rem; padding-top: 0.85rem; }
+  dd { margin: 0 0 0.25rem 9rem; }
+  dl.long dt { padding-top: 0; }
+}

@@ -16,5 +16,6 @@ button:first-of-type { justify-self: end; }
 }
 
 @media print {
+  .chooser { break-inside: avoid; }
   input, button { visibility: hidden; }
 }

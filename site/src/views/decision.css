@@ -32,3 +32,9 @@
 @media (max-width: 40rem) {
   .candidate { padding-inline: 0.3rem; font-size: 0.8rem; }
 }
+
+/* "Halfway" is written above the gauge, so a page can't start there. */
+@media print {
+  #gauge { margin-top: 2rem; break-before: avoid; break-after: avoid; }
+  #candidates { break-inside: avoid; }
+}

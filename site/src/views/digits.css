@@ -13,6 +13,7 @@ ol { margin: 0; padding: 0; list-style: none; }
   border: 1px solid var(--border);
   border-radius: 0.5rem;
   background: var(--card);
+  break-inside: avoid;
 }
 
 li { display: flex; flex-direction: column; align-items: center; min-width: 5.6rem; font-size: 0.85rem; }

@@ -24,3 +24,9 @@ dl > .total { border-top: 3px double var(--border); border-radius: 0; }
   dl > div { grid-template-columns: minmax(0, 1fr); }
   dt small { display: inline; }
 }
+
+@media print {
+  dl > div { display: flow-root; break-inside: avoid; }
+  dt { float: left; width: 14rem; }
+  dd { margin-left: 15rem; }
+}

@@ -17,3 +17,10 @@
 dl { display: grid; grid-template-columns: max-content minmax(0, 1fr); gap: 0.2rem 1rem; align-items: baseline; margin: 0; }
 dt { color: var(--muted-foreground); }
 dd { margin: 0; }
+
+@media print {
+  #packed, dl { break-inside: avoid; }
+  dl { display: block; }
+  dt { float: left; clear: left; width: 8rem; }
+  dd { margin: 0 0 0.2rem 8rem; }
+}

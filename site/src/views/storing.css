@@ -28,3 +28,8 @@ li::before {
 h3 { font-size: 1.1rem; line-height: 1.6rem; }
 .stage { display: inline-block; }
 .stage::first-letter { text-transform: uppercase; }
+
+@media print {
+  li { display: block; }
+  ol > li > :global(:not(:first-child)) { margin-top: 0.7rem; }
+}
