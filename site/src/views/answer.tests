@@ -53,7 +53,10 @@ test "each answer is beside its own name, and a zero keeps its sign" {
 
 test "an answer that's right by luck says so" {
   tab = open_tab("/?a=0.1&op=subtract&b=0.1")
-  expect tab.has_text(css("#verdict"), "Exactly right, although an input had to be rounded.")
+  expect tab.has_text(
+    css("#verdict"),
+    "The computer's answer is exactly right, although an input had to be rounded.",
+  )
 }
 
 test "each event says which number it happened to" {
@@ -247,8 +250,9 @@ test "an event is explained by the step at which it first happened" {
 }
 
 test "the verdict says that everything fits only if nothing so far was rounded" {
-  fits = "Exactly right. Everything fits in these bits: both numbers, and every step so far."
-  rounded = "Exactly right, although there was rounding on the way."
+  fits = "The computer's answer is exactly right. "
+    + "Everything fits in these bits: both numbers, and every step so far."
+  rounded = "The computer's answer is exactly right, although there was rounding on the way."
   tab = open_tab("/")
   for (query, answer, expected) in [
     ("a=0&b=0.25&times=4", "1", fits),
@@ -294,7 +298,7 @@ test "a tenth plus a tenth looks right in a double, and one sentence says why" {
   expect tab.texts(css("#answer dd"))
     == ["0.2", "0.200000000000000011102230246251565404236316680908203125", "0.2"]
   expect tab.texts(css("#answer > p")) == [
-    "That's not exact, but these bits can't get any nearer.",
+    "The computer's answer isn't exact, but these bits can't get any nearer.",
     "Printing hides the error: a program prints the shortest decimal that's stored as the "
       + "computer's answer, and here that's the true answer.",
   ]
@@ -354,4 +358,45 @@ test "the longest number that's printed fits from 320 pixels up, and can be past
   tab.type("First number", "")
   tab.paste("First number", pasted)
   expect tab.texts(css("#ledger dd"))[4] == answer
+}
+
+test "when a right answer is printed as another number, one sentence says why" {
+  set_time_limit(120s)
+  tab = open_tab("/")
+  for (query, answer, shown) in [
+    ("a=0.125&b=0.0625&precision=3", "0.1875", "0.19"),
+    ("a=200&b=48&precision=4", "248", "250"),
+    ("a=1&op=multiply&b=2&times=60&{in_double}", "1152921504606846976", "1.152921504606847e18"),
+  ] {
+    tab.visit("/?{query}")
+    expect headline(tab) == answer and printed(tab) == (shown, false)
+    [verdict, sentence] = tab.texts(css("#answer > p")) else panic("there should be two")
+    expect verdict.starts_with("The computer's answer is exactly right.")
+    expect sentence
+      == "Only the printing differs: a program prints the shortest decimal that's stored as the "
+        + "computer's answer, and here that's a nearby number."
+  }
+}
+
+test "that sentence isn't there if the answer is wrong, or is printed at its own value" {
+  set_time_limit(120s)
+  tab = open_tab("/")
+  for (query, shown) in [
+    ("a=0.1&b=0.2", "0.301"),
+    ("a=0.1&b=0.1&{in_double}", "0.2"),
+    ("a=0.5&b=0.25", "0.75"),
+    ("a=1e16&op=multiply&b=1&{in_double}", "1e16"),
+    ("a=-0&b=-0", "−0"),
+    ("a=16&op=multiply&b=16", "∞"),
+  ] {
+    tab.visit("/?{query}")
+    expect printed(tab).0 == shown and tab.count(css("#only-printing")) == 0
+  }
+}
+
+test "the opening page's verdict says what a program would compare" {
+  expect open_tab("/").texts(css("#verdict")) == [
+    "Stored directly, the true answer would become 0.2998046875. So a program that compares the "
+      + "computer's answer with that number finds that they aren't equal.",
+  ]
 }
