@@ -1,5 +1,5 @@
 import test_tabs { BrowserTab, css, open_tab }
-import ../rules/helpers { number }
+import ../rules/helpers { number, read_shown }
 import ../rules/operation { Operation }
 import ../rules/ratio { Ratio }
 
@@ -399,4 +399,33 @@ test "the opening page's verdict says what a program would compare" {
     "Stored directly, the true answer would become 0.2998046875. So a program that compares the "
       + "computer's answer with that number finds that they aren't equal.",
   ]
+}
+
+// Eighths often fit in these bits, so many of these answers are right. Nothing here overflows.
+test "every verdict names the computer's answer, and a sentence explains a misleading print" (
+  a: Whole,
+  op: Operation,
+  b: Gap,
+  precision: FewBits,
+  is_repeated: Bool,
+) {
+  set_time_limit(5m)
+  if op == :divide and b == 0 { return }
+  bits = "scale=6&precision={2 * precision}"
+  tab = open_tab(
+    "/?a={a * 125}e-3&op={op.name}&b={b}&times={if is_repeated { 2 } else { 1 }}&{bits}"
+  )
+  [wanted, answer, shown] = tab.texts(css("#answer dd :is(.exact, .printed)"))
+      .map(figure => read_shown(figure))
+    else panic("a figure is missing")
+
+  verdict = tab.texts(css("#verdict"))[0]
+  expect verdict.contains("he computer's answer")
+  expect verdict.contains("exactly right") == answer.equals(wanted)
+
+  // Wherever the printed number would get another verdict than the answer does, the page says why.
+  is_misleading = shown.equals(wanted) != answer.equals(wanted)
+  reason = if answer.equals(wanted) { "#only-printing" } else { "#hidden-error" }
+  expect tab.count(css(reason)) == Int(is_misleading)
+  expect tab.count(css("#answer > p")) == 1 + Int(is_misleading)
 }
