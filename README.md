@@ -6,7 +6,7 @@ Type two decimals, pick an operation and how many times to do it, and choose how
 scale and to the precision, or start from one of the examples. The page then shows:
 
 - the computer's answer under the true one, marked from the place where its error starts;
-- what a program would print for that answer, and whether that hides the error;
+- what a program would print for that answer, and whether that hides an error or seems to add one;
 - if the operation is repeated, a chart of the error at every step, and a way to choose any step;
 - a number line of the storable numbers nearby, with one arrow for the error that the inputs brought
   and one for the error that the operation added. It zooms out as far as every storable number;
@@ -59,8 +59,9 @@ no server. These commands need Node 22.15 or later, and some tests need Chromium
     Times chooses the last, and so does an address whose step isn't in the run. Rule 4 holds at every
     step, so from step 2 on the input error includes what earlier steps left. Each of the five sizes
     makes its own run from the typed numbers.
-14. **The verdict says that everything fits** only if no input, and no step so far, was rounded.
-    Otherwise an exactly right answer says that there was rounding on the way.
+14. **Every verdict names the computer's answer as what it judges.** It says that everything fits
+    only if no input, and no step so far, was rounded. Otherwise an exactly right answer says that
+    there was rounding on the way.
 15. **When Times is over 1, a step's overflow, underflow to zero, division by zero or NaN is named
     once,** with the first step at which it happened, at that step and every later one. So is the
     first *stuck* step, whose exact result differs from the number that it started from but rounds
@@ -78,7 +79,8 @@ no server. These commands need Node 22.15 or later, and some tests need Chromium
     size is 10¹⁶ or more, or under 0.0001, it has one digit before any point, and an exponent, as in
     6.02e23 or 1.5e-7. Zeros, infinities and NaN are written 0, −0, ∞, −∞ and NaN.
 19. **One sentence at the top says that printing hides the error,** just when what's printed equals
-    the true answer and the computer's answer doesn't.
+    the true answer and the computer's answer doesn't. Another says that only the printing differs,
+    and why, just when the computer's answer is exactly right and what's printed has another value.
 20. **In the list of steps alone, a true answer of more than 30 characters says "about",** and is
     rounded to 20 significant digits, with a power of ten where that's shorter. The top of the page
     has the chosen step's whole true answer.
@@ -200,6 +202,9 @@ only tested.
 - **The hidden error.** Printing is judged to hide the error just when the printed decimal equals the
   true answer and the computer's answer doesn't. Storing the true answer directly would then give the
   computer's answer. (printing.stet)
+- **When only the printing differs.** That's judged to be so just when the computer's answer equals
+  the true one and the printed decimal doesn't. The answer is then always judged exactly right, and
+  printing is never also judged to hide an error. (printing.stet)
 
 Two things are checked on every call, and not proved. The library's greatest common divisor has to
 divide both parts of a fraction, or the fraction is left unreduced. And the digits of a typed or

@@ -7,6 +7,7 @@ import ./notation
 import ./rounding { Rounding }
 import ./shortest { Figures }
 import ./typed
+import ./verdict
 
 part proofs/printing
 
@@ -101,4 +102,25 @@ pub fn hides_error(done: Calculation) -> Bool {
   figures = shortest.for_answer(answer)
   proof shortest.rounding_gives(figures, answer)
   not answer.value().equals(wanted) and figures.value().equals(wanted)
+}
+
+// Whether the computer's answer is the true one, although what's printed isn't.
+pub fn alone_differs(done: Calculation) -> Bool {
+  claim result
+    == (done.true_answer is some(wanted)
+      and done.answer().is_finite()
+      and not done.answer().is_zero()
+      and done.answer().value().is_worth(wanted.top(), wanted.bottom())
+      and not shortest.for_answer(done.answer()).value().is_worth(wanted.top(), wanted.bottom()))
+
+  // The page never blames the printing beside a verdict that finds fault with the answer, or beside
+  // the sentence that printing hides an error.
+  claim if result {
+    verdict.judge(done) is some(:right | :lucky) and not hides_error(done)
+  }
+
+  wanted = done.true_answer else return false
+  answer = done.answer()
+  if not answer.is_finite() or answer.is_zero() { return false }
+  answer.value().equals(wanted) and not shortest.for_answer(answer).value().equals(wanted)
 }

@@ -66,3 +66,9 @@ test "printing hides the error only if it gives the true answer, and there's an 
 
 // An infinity's bits would be worth 256, if they were read as a number's.
 expect not hides_error(work_out("16 × 16", format: lesson))
+
+test "the printing alone differs only if the answer is right, and is printed as another number" {
+  expect alone_differs(work_out(each("0.125 + 0.0625", "-0.125 − 0.0625", "0.126 + 0.0615")))
+  sum = each("0.1 + 0.2", "0.5 + 0.25", "1 ÷ 3", "0.1 − 0.1", "1 ÷ 0", "0 ÷ 0", "16 × 16")
+  expect not alone_differs(work_out(sum))
+}

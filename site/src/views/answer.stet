@@ -40,6 +40,12 @@ pub view Answer(run: Run, done: Calculation) {
         "computer's answer, and here that's the true answer."
       </p>
     }
+    if printing.alone_differs(done) {
+      <p id="only-printing">
+        "Only the printing differs: a program prints the shortest decimal that's stored as the "
+        "computer's answer, and here that's a nearby number."
+      </p>
+    }
   </section>
 }
 
@@ -64,17 +70,20 @@ pub view MarkedAnswer(answer: Float, parts: (Text, Text)?) {
 }
 
 view Comment(found: Verdict, is_repeated: Bool) {
+  right = "The computer's answer is exactly right"
+
   <p id="verdict">
     match found {
       :right
-        if is_repeated => "Exactly right. Everything fits in these bits: both numbers, and every step so far."
-      :lucky if is_repeated => "Exactly right, although there was rounding on the way."
-      :right => "Exactly right. Both numbers and the answer fit in these bits."
-      :lucky => "Exactly right, although an input had to be rounded. Its error didn't reach the answer."
-      :nearest => "That's not exact, but these bits can't get any nearer."
+        if is_repeated => "{right}. Everything fits in these bits: both numbers, and every step so far."
+      :lucky if is_repeated => "{right}, although there was rounding on the way."
+      :right => "{right}. Both numbers and the answer fit in these bits."
+      :lucky => "{right}, although an input had to be rounded. Its error didn't reach the answer."
+      :nearest => "The computer's answer isn't exact, but these bits can't get any nearer."
       :missed(best) => {
         "Stored directly, the true answer would become " <Stored float={best} has_hint={true}/>
-        ". So a program that compares the two finds that they aren't equal."
+        ". So a program that compares the computer's answer with that number finds that they "
+        "aren't equal."
       }
     }
   </p>
