@@ -1,4 +1,4 @@
-import test_tabs { css, open_tab }
+import test_tabs { BrowserTab, css, open_tab }
 import ./rules/helpers { number, read_shown }
 
 with test_tabs
@@ -259,5 +259,49 @@ test "at any step the figures add up, and an infinity or a NaN has its cause nam
   if step > 1 {
     tab.type("Times", "{step - 1}")
     expect number(tab.texts(css("#stored-answer .exact"))[0]).equals(left)
+  }
+}
+
+fn notices(tab: BrowserTab) -> List<Text> { tab.texts(css("#link-notice p")) }
+
+const wrong_operation = "This link's operation isn't allowed. "
+  + "It has to be add, subtract, multiply or divide, so the numbers were added."
+
+const wrong_scale =
+  "This link's scale isn't allowed. It has to be from 2 to 11 bits, so 4 are used."
+
+const wrong_precision =
+  "This link's precision isn't allowed. " + "It has to be from 1 to 52 bits, so 8 are used."
+
+test "a link's precision that isn't allowed is named above the answer, until a size is chosen" {
+  tab = open_tab("/?scale=11&precision=53")
+  expect tab.texts(css("#stored-answer")) == ["0.30078125"] and notices(tab) == [wrong_precision]
+  expect tab.count(css("#link-notice + #answer")) == 1
+  tab.click("Double")
+  expect notices(tab) == []
+  tab.reload()
+  expect notices(tab) == [] and tab.value("Precision") == "52"
+}
+
+test "each slip in a link is named, even if there's no answer to show" {
+  tab = open_tab("/?a=1&op=div&b=3")
+  expect tab.texts(css("#stored-answer")) == ["4"] and notices(tab) == [wrong_operation]
+  tab.visit("/?scale=99&precision=0&op=power")
+  expect notices(tab) == [wrong_operation, wrong_scale, wrong_precision]
+  tab.visit("/?a=oops&scale=")
+  expect notices(tab) == [wrong_scale]
+}
+
+test "a link without a slip gets no notice, and nor does any example" {
+  tab = open_tab("/")
+  for query in ["", "a=1&op=divide&b=3&scale=2&precision=52", "times=3&step=9", "times=0"] {
+    tab.visit("/?{query}")
+    expect tab.count(css("#link-notice")) == 0
+  }
+
+  tab.visit("/?op=div")
+  for title in tab.texts(css("nav a")) {
+    tab.click(title)
+    expect tab.count(css("#link-notice")) == 0
   }
 }
