@@ -84,6 +84,10 @@ no server. These commands need Node 22.15 or later, and some tests need Chromium
 20. **In the list of steps alone, a true answer of more than 30 characters says "about",** and is
     rounded to 20 significant digits, with a power of ten where that's shorter. The top of the page
     has the chosen step's whole true answer.
+21. **A link never gives another calculation without saying so.** If its scale, precision or operation
+    isn't allowed, the usual one is used, and a notice above the answer names the setting, what's
+    allowed and what's used. The notice goes for good once the calculation is changed. A setting
+    that's left out gets none, and a step or Times follows rules 11 and 13.
 
 One limit: **a large overflow gets no second line.** For 200 × 3.3, the true answer and the exact
 product are both off the end of the line, so only the figures under it give the input error.
@@ -109,6 +113,9 @@ Where the brief is silent, these were the choices.
 - The second number's digits include the 0 before its point, so 0.5 has two.
 - The chosen step is kept when a number, the operation or the bits change. The address leaves the
   step out until one is chosen, which means the last.
+- In a link, bits are plain digits and an operation is in small letters, so 5.0, Divide and an empty
+  value each get the notice of rule 21. If a setting is given twice, the first counts. Choosing a step,
+  a tab or a zoom doesn't change the calculation, so the notice stays.
 - The chart and the list go on past the chosen step. If they reach an overflow there, the chart's
   caption names it, so that the list's ∞ has its cause. The top of the page only names it from
   its own step on.
@@ -222,6 +229,7 @@ Besides what's named above:
   That includes all of rule 20: which true answers the list rounds, and to what.
 - Where things go on the number line, including the blue stretch that rounds to the computer's
   answer. Also when there's a second line, and which other ticks get a letter.
+- All of rule 21. Generated links are compared with what the controls then show.
 - Everything that's drawn, and that the page doesn't panic. Page tests read back the figures and the
   words beside them, and check on generated calculations that the figures shown add up. In Chromium
   they measure the arrows, the band's marks, the chart's points and the line over repeating digits.

@@ -10,6 +10,7 @@ import ./views/bit_controls { BitControls }
 import ./views/build_up { BuildUp }
 import ./views/examples { Examples }
 import ./views/ledger { Ledger }
+import ./views/link_notice { LinkNotice }
 import ./views/neighbors { Neighbors }
 import ./views/sizes { Sizes }
 import ./views/storing { Storing }
@@ -54,6 +55,9 @@ view Calculator(
       <BitControls scale={edit @scale} precision={edit @precision}/>
     </div>
     <div class="results">
+      if not link_notice.slips.is_empty() {
+        <LinkNotice boxes={(@a, @b, @times)} operation={@op} format={@format}/>
+      }
       if @run is some(run) {
         <Results
           run={run}

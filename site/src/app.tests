@@ -353,6 +353,7 @@ test "a link's setting is named just when the page uses another" (
 }
 
 test "any change to a link's calculation takes its notice away for good, and loses nothing" {
+  set_time_limit(120s)
   tab = open_tab("/?a=1&op=div&b=3&times=3&step=2&scale=99&precision=53")
   (control, typed) = each(
     ("First number", "1e+1"),

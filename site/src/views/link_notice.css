@@ -1,0 +1,2 @@
+#link-notice { break-inside: avoid; }
+.stack { --gap: 0.4rem; }
