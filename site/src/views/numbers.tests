@@ -1,4 +1,4 @@
-import test_tabs { css, open_tab }
+import test_tabs { BrowserTab, css, open_tab }
 
 with test_tabs
 
@@ -31,4 +31,27 @@ test "every digit of a long number is on a phone's screen" {
     // Each has about a thousand digits, or hundreds as a fraction, so it needs many lines.
     expect number.height > 100.0
   }
+}
+
+// A line of a table's digits is about 16 pixels high.
+const two_lines = 28.0
+
+fn is_on_one_line(tab: BrowserTab, table: Str, number: Str) -> Bool {
+  tab.bounding_box(css("{table} td :is(.exact, .printed)", text: number)).height < two_lines
+}
+
+test "the opening page's short numbers are each on one line in the two tables" {
+  set_time_limit(120s)
+  tab = open_tab("/")
+  tab.resize(each(320, 375, 768, 1024, 1280), 640)
+  expect is_on_one_line(tab, "#sizes", "0.30000000000000004")
+  expect is_on_one_line(tab, "#sizes", "−0.0001953125")
+  expect is_on_one_line(tab, "#close-up", "0.298828125")
+  expect is_on_one_line(tab, "#close-up", "0.2998046875")
+}
+
+test "the longest number that's printed is on one line on a small phone" {
+  tab = open_tab("/?a=-2.2250738585072014e-308&op=multiply&b=1")
+  tab.resize(320, 640)
+  expect is_on_one_line(tab, "#sizes", "−2.2250738585072014e-308")
 }
