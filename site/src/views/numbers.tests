@@ -1,4 +1,6 @@
 import test_tabs { BrowserTab, css, open_tab }
+import ../rules/operation { Operation }
+import ../rules/presets { Preset }
 
 with test_tabs
 
@@ -54,4 +56,62 @@ test "the longest number that's printed is on one line on a small phone" {
   tab = open_tab("/?a=-2.2250738585072014e-308&op=multiply&b=1")
   tab.resize(320, 640)
   expect is_on_one_line(tab, "#sizes", "−2.2250738585072014e-308")
+}
+
+// The numbers in the two tables that are broken though they're short, or that leave their cells.
+fn misplaced_numbers(tab: BrowserTab) -> List<Text> {
+  var misplaced = List<Text>()
+  for (kind, longest_whole) in [(".exact", 16), (".printed", Int.max_value())] {
+    cell = ":is(#sizes, #close-up, #overview) td"
+    (texts, cells) =
+      (tab.texts(css("{cell} {kind}")), tab.bounding_boxes(css("{cell}:has({kind})")))
+    for i, box in tab.bounding_boxes(css("{cell} {kind}")) {
+      seen = texts[i].replace("(", "").replace(")", "")
+      is_broken = seen.char_count() <= longest_whole and box.height >= two_lines
+      if is_broken or box.x + box.width > cells[i].x + cells[i].width + 0.5 { misplaced.push(seen) }
+    }
+  }
+
+  misplaced
+}
+
+fn scrolls_sideways(tab: BrowserTab) -> Bool {
+  ["html", "#sizes .figures", "#close-up .figures"].any(
+    part => tab.count(css(part)) > 0 and tab.overflows_horizontally(css(part))
+  )
+}
+
+type FourDigits = Int where -9999 <= it <= 9999
+type Tens = Int where -7 <= it <= 12
+type Width = Int where 320 <= it <= 1300
+
+test "in the two tables no short or printed number is broken, and none is cut off" (
+  a: (FourDigits, Tens),
+  op: Operation,
+  b: FourDigits,
+  size: Preset,
+  width: Width,
+) {
+  set_time_limit(5m)
+  bits = "scale={size.scale_bits}&precision={size.precision_bits}"
+  tab = open_tab("/?a={a.0}e{a.1}&op={op.name}&b={b}&{bits}")
+  tab.resize(width, 640)
+  expect misplaced_numbers(tab) == [] and not scrolls_sideways(tab)
+}
+
+// The tables are at their narrowest on a phone, and just as the controls move beside them.
+test "the widest numbers that can't be broken fit together in those tables" {
+  set_time_limit(120s)
+  query = each(
+    "a=-2.2250738585072014e-308&op=multiply&b=1",
+    "a=-0.0001220703125&b=-3.3e-19&scale=11&precision=52",
+    "a=-140737488355328&b=-0.37&scale=8&precision=23",
+    "a=-1&op=divide&b=3&times=200",
+  )
+
+  tab = open_tab("/?{query}")
+  for width in [320, 375, 641, 701, 768, 961, 1024, 1080, 1120, 1280] {
+    tab.resize(width, 640)
+    expect misplaced_numbers(tab) == [] and not scrolls_sideways(tab)
+  }
 }
