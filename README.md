@@ -88,6 +88,9 @@ no server. These commands need Node 22.15 or later, and some tests need Chromium
     isn't allowed, the usual one is used, and a notice above the answer names the setting, what's
     allowed and what's used. The notice goes for good once the calculation is changed. A setting
     that's left out gets none, and a step or Times follows rules 11 and 13.
+22. **In the table of sizes and the table of ticks, what a program prints stays on one line,** and so
+    does any other decimal of 16 characters or fewer, from 320 pixels up. Longer ones wrap, with all
+    their digits, and nothing scrolls sideways.
 
 One limit: **a large overflow gets no second line.** For 200 × 3.3, the true answer and the exact
 product are both off the end of the line, so only the figures under it give the input error.
@@ -125,6 +128,7 @@ Where the brief is silent, these were the choices.
   as a little less, prints as 0.0001.
 - The 30 characters of rule 20 are those that are seen: the digits, and any minus sign, point or
   slash. A line over repeating digits adds none, and nor does a hint in brackets after the number.
+- The 16 characters of rule 22 are counted in the same way, with an error's plus sign too.
 - A true answer that's rounded in the list keeps all 20 digits, even zeros at the end, and a tie goes
   to the even digit. Its power of ten is written as in 4.44 × 10⁻¹⁷, and counts with its spaces.
 
@@ -233,8 +237,8 @@ Besides what's named above:
 - Everything that's drawn, and that the page doesn't panic. Page tests read back the figures and the
   words beside them, and check on generated calculations that the figures shown add up. In Chromium
   they measure the arrows, the band's marks, the chart's points and the line over repeating digits.
-  At several widths they check rule 9, that the chart, the list and what a program prints all fit,
-  and that the step's slider stays still. test/colors.mjs checks that that line, the mark and the
+  At several widths they check rules 9 and 22, that the chart, the list and what a program prints all
+  fit, and that the step's slider stays still. test/colors.mjs checks that that line, the mark and the
   parts of the number line and the chart stand out, in light, dark and high-contrast colors.
   test/print.mjs prints to a PDF with backgrounds off, and finds the line's ticks, arrows and blue
   stretch there, and the chart's points and lines. test/page_breaks.mjs reads where the text lands in

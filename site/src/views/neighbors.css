@@ -23,6 +23,10 @@ figure {
 
 @media (max-width: 40rem) {
   #close-up .caption { padding: 3rem 0 0.4rem; }
+
+  /* This leaves some room for the bits, beside a number that can't wrap. */
+  figure :global(:is(td, th):nth-child(2)) { padding-inline: 0; }
 }
 
 .chosen { color: var(--primary-text); font-weight: 600; }
+figure :global(.short) { white-space: nowrap; }

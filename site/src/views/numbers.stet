@@ -8,6 +8,9 @@ import ../rules/rough
 // From this power of ten on, a person would have to count zeros to see a number's size.
 const hard_to_read_magnitude = 7
 
+// The tables of sizes and of ticks keep a number of up to this many characters on one line.
+const longest_short_number = 16
+
 pub view Exact(
   number: Ratio,
   has_hint: Bool = false,
@@ -16,8 +19,9 @@ pub view Exact(
 ) {
   live written = notation.write(number)
   shows_plus = has_plus and not number.is_negative() and not number.is_zero()
+  is_short = @written.visible_size() + Int(shows_plus) <= longest_short_number
 
-  <span class="exact" class.signed={shows_plus or number.is_negative()}>
+  <span class="exact" class.short={is_short} class.signed={shows_plus or number.is_negative()}>
     if shows_plus { "+" }
     if @written.digits is :repeating(whole, places, cycle) {
       // The hidden brackets keep the meaning for a screen reader, or when the number is copied.
@@ -47,7 +51,7 @@ pub view Stored(float: Float, has_hint: Bool = false) {
   if float.is_finite() and not float.is_zero() {
     <Exact number={float.value()} has_hint={has_hint}/>
   } else {
-    <span class="exact" class.signed={float.is_negative}>{stored_text(float)}</span>
+    <span class="exact short" class.signed={float.is_negative}>{stored_text(float)}</span>
   }
 }
 

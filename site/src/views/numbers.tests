@@ -110,7 +110,7 @@ test "the widest numbers that can't be broken fit together in those tables" {
   )
 
   tab = open_tab("/?{query}")
-  for width in [320, 375, 641, 701, 768, 961, 1024, 1080, 1120, 1280] {
+  for width in [320, 375, 401, 641, 701, 768, 961, 1024, 1080, 1089, 1120, 1280] {
     tab.resize(width, 640)
     expect misplaced_numbers(tab) == [] and not scrolls_sideways(tab)
   }
