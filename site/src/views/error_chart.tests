@@ -85,3 +85,17 @@ test "the chart's labels are inside its figure and apart, from 320 pixels up" {
       and not tab.overflows_horizontally(css("html"))
   }
 }
+
+// Step 1's error is 0.00009765625 in size, and step 5's is only 4e-30 more.
+test "the axis ends at the error that's farthest from zero, however near another is" {
+  tab = open_tab("/?a=0.100000000000000000000000000001&op=subtract&b=1e-30&times=5")
+  expect tab.texts(css("#chart .end")) == ["about 9.77 × 10⁻⁵", ""]
+  tab.visit("/?a=-0.100000000000000000000000000001&op=add&b=1e-30&times=5")
+  expect tab.texts(css("#chart .end")) == ["", "about −9.77 × 10⁻⁵"]
+}
+
+test "an error gets its end of the axis, however small it is beside the other end" {
+  second = "588478287692501321609605258425718726509595822918503235584"
+  tab = open_tab("/?a=797e-171&op=multiply&b={second}&times=10&scale=11&precision=12")
+  expect tab.texts(css("#chart .end")) == ["about 8.76 × 10²⁸¹", "about −3.26 × 10⁻⁶⁰"]
+}
