@@ -43,7 +43,29 @@ fn totals(run: Run) -> List<Total> {
   found
 }
 
+// Whether `end` is the total error that's farthest to this side of zero, where 1 is above and -1 is
+// below. It has to be none just if no error is on that side.
+spec fn is_end(end: Ratio?, side: Int, run: Run) -> Bool {
+  match end {
+    some(far) => side * far.top() > 0
+      and (any step in 1..=run.times() { figure(step, run) == end })
+      and every step in 1..=run.times() {
+        if figure(step, run) is some(error) {
+          side * error.top() * far.bottom() <= side * far.top() * error.bottom()
+        }
+      }
+    none => every step in 1..=run.times() {
+      if figure(step, run) is some(error) { side * error.top() <= 0 }
+    }
+  }
+}
+
+spec fn figure(step: Int, run: Run) -> Ratio? {
+  errors.total_figure(run.answer(step), run.true_answer(step))
+}
+
 pub fn of_run(run: Run) -> Chart {
+  claim is_end(result.highest, 1, run) and is_end(result.lowest, -1, run)
   claim every point in result.points { has_figure(point.step, run) }
   claim every step in 1..=run.times() {
     if has_figure(step, run) {
