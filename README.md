@@ -69,7 +69,9 @@ no server. These commands need Node 22.15 or later, and some tests need Chromium
 16. **When Times is over 1, a chart shows the total error at every step** that has a figure for it,
     and its caption says why any other has no point. Up to ten steps are listed, with the chosen one
     among them. Any step can be chosen by pointer or by keyboard, without the page jumping. All of
-    this fits from 320 pixels up, and prints with backgrounds off.
+    this fits from 320 pixels up, and prints with backgrounds off. The top of the axis gives the
+    highest error whenever any is above zero, and the bottom the lowest whenever any is below, exactly
+    or with "about".
 17. **"A program prints" gives the decimal with the fewest significant digits that these bits would
     store as the computer's answer.** If several are that short it's the nearest to the answer, and if
     two are as near, the one whose last digit is even. So a finite number that's printed, typed back
@@ -175,8 +177,9 @@ only tested.
   NaN, an overflow or a division by zero is named. (naming.stet, run.stet)
 - **The chart.** A step has a point just when there's a true answer and the computer's is finite.
   Its error is the computer's answer minus the true one. After an infinity or a NaN, no answer is
-  finite. Where the points go, and which errors the axis gives as the highest and the lowest, are
-  only tested. (chart.stet, errors.stet, run.stet)
+  finite. The axis has a top just when some step's error is above zero, and it's exactly the highest
+  of them. The same goes for the bottom and the lowest. Where the points go, and shortening those two
+  labels, are only tested. (chart.stet, errors.stet, run.stet)
 - **The errors.** At any step that has a true answer and a finite computer's answer, the two errors
   and the total are the differences that rule 4 gives, and they add up. At any other step, no number
   is given for the total. If the stored numbers have no exact result, none is given for the two

@@ -1,0 +1,54 @@
+part of chart
+
+spec fn is_within(error: Ratio, far: Ratio, side: Int) -> Bool {
+  side * error.top() * far.bottom() <= side * far.top() * error.bottom()
+}
+
+// This says of a list what `is_end` says of a run.
+spec fn is_farthest(end: Ratio?, side: Int, found: [Total]) -> Bool {
+  match end {
+    some(far) => side * far.top() > 0
+      and (any total in found { total.error == far })
+      and every total in found { is_within(total.error, far, side) }
+    none => every total in found { side * total.error.top() <= 0 }
+  }
+}
+
+proof fn farther_is_farthest(error: Ratio, far: Ratio?, side: Int, found: [Total]) {
+  require side == 1 or side == -1
+  require is_farthest(far, side, found), side * error.top() > 0
+  require if far is some(best) { is_within(best, error, side) }
+  claim every total in found { is_within(total.error, error, side) }
+
+  if far is some(best) {
+    prove every total in found { is_within(total.error, error, side) } by {
+      order_carries_over(total.error, best, error, side)
+    }
+  }
+}
+
+proof fn order_carries_over(a: Ratio, b: Ratio, c: Ratio, side: Int) {
+  require side == 1 or side == -1
+  require is_within(a, b, side), is_within(b, c, side)
+  claim is_within(a, c, side)
+
+  spec (x, y, z) = (side * a.top(), side * b.top(), side * c.top())
+  prove x * b.bottom() * c.bottom() <= y * a.bottom() * c.bottom()
+  prove y * c.bottom() * a.bottom() <= z * b.bottom() * a.bottom()
+  prove x * c.bottom() <= z * a.bottom()
+}
+
+spec fn doubled(number: Int, twos: Int) -> Int { number * big.power(2, max(twos, 0)) }
+
+proof fn whole_parts_keep_order(a: Ratio, b: Ratio, twos: Int) {
+  spec (p, q) = (doubled(a.top().abs(), twos), doubled(a.bottom(), -twos))
+  spec (r, s) = (doubled(b.top().abs(), twos), doubled(b.bottom(), -twos))
+  claim if p / q < r / s { a.top().abs() * b.bottom() < b.top().abs() * a.bottom() }
+
+  quotients_keep_order(p, q, r, s)
+}
+
+proof fn quotients_keep_order(p: Int, q: Int, r: Int, s: Int) {
+  require p >= 0, q > 0, r >= 0, s > 0
+  claim if p / q < r / s { p * s < r * q }
+}
