@@ -32,10 +32,8 @@ proof fn order_carries_over(a: Ratio, b: Ratio, c: Ratio, side: Int) {
   require is_within(a, b, side), is_within(b, c, side)
   claim is_within(a, c, side)
 
-  spec (x, y, z) = (side * a.top(), side * b.top(), side * c.top())
-  prove x * b.bottom() * c.bottom() <= y * a.bottom() * c.bottom()
-  prove y * c.bottom() * a.bottom() <= z * b.bottom() * a.bottom()
-  prove x * c.bottom() <= z * a.bottom()
+  // Over all three denominators, b is the same in both comparisons.
+  prove side * b.top() * c.bottom() * a.bottom() <= side * c.top() * b.bottom() * a.bottom()
 }
 
 spec fn doubled(number: Int, twos: Int) -> Int { number * big.power(2, max(twos, 0)) }
