@@ -94,8 +94,9 @@ no server. These commands need Node 22.15 or later, and some tests need Chromium
     does any other decimal of 16 characters or fewer, from 320 pixels up. Longer ones wrap, with all
     their digits, and nothing scrolls sideways.
 
-One limit: **a large overflow gets no second line.** For 200 × 3.3, the true answer and the exact
-product are both off the end of the line, so only the figures under it give the input error.
+One limit: **there's no second line whenever the true answer is far past the largest number,** even
+if nothing overflows. Only the figures under the line then give the input error. That's so for
+200 × 3.3, which overflows, and for 0 + 1, 1,000 times, in a byte, which sticks at 16.
 
 **The slowest run takes about 3 seconds,** in Chromium on the machine that this was written on. It's
 a double's 1,000 products or quotients, from a first number with 1,100 digits and an exponent of
@@ -110,8 +111,8 @@ Where the brief is silent, these were the choices.
 - Any divisor that's stored as zero is named as a division by zero, even in 0 ÷ 0.
 - A typed number may have up to 1,100 digits, and an exponent from -999 to 999.
 - A minus sign isn't a digit, so it's never marked.
-- Only the band of "Show all" has the marks of rule 8. A second line that's too crowded for its ticks
-  is a plain band.
+- A second line that's too crowded for its ticks is a plain band, unless it runs from −∞ to ∞. Then it
+  keeps the green marks of rule 8, since they're true of it too.
 - In that caption, a number of more than 16 characters is shortened: a gap to its "about" size, and
   a mark's place to a power of 2. An error on the chart's axis is shortened as a gap is.
 - Times is read as the two numbers are, so 1e3 and 10.0 will do, and so will 1,000 with its comma.
@@ -202,8 +203,7 @@ only tested.
 - **The gaps.** A line has the marks of rule 8 just when it runs from −∞ to ∞, as "Show all" does, and
   has more than 255 storable numbers. The marks are at the four places farthest from zero on each
   side where the gap doubles, or at all of them if there are fewer. The smallest and the largest gap
-  are the true ones. That only "Show all" gets marks isn't proved, and a second line sometimes
-  gets them too (see REVIEWS.md). (gaps.stet, number_line.stet)
+  are the true ones. (gaps.stet, number_line.stet)
 - **The other sizes.** Each starts again from the numbers as they were typed, with their signs, the
   same operation and the same Times, and follows the same rules. (run.stet)
 - **The written digits.** The sign and the groups of digits that are written for a number are worth

@@ -149,7 +149,7 @@ test "the zoom buttons stay where they are when the caption grows" {
   expect tab.bounding_boxes(css("#close-up .caption p")).all(text => not text.overlaps(before))
 }
 
-test "no other line has those marks" {
+test "a line has no marks if its ticks are drawn, or if it leaves numbers out" {
   tab = open_tab("/?precision=3")
   tab.click("Show all")
   expect tab.count(css(".tick")) == 239 and tab.count(css(".gap-mark")) == 0
@@ -158,6 +158,13 @@ test "no other line has those marks" {
   tab.visit("/?a=0.00004&op=divide&b=0.00009")
   expect tab.count(css("#overview .axis.crowded")) == 1 and tab.count(css(".gap-mark")) == 0
   expect not tab.has_text(css("#overview"), "gap")
+}
+
+test "a crowded second line that runs from −∞ to ∞ has the marks too" {
+  tab = open_tab("/?a=248&op=subtract&b=3.875&times=128&scale=4&precision=4")
+  expect tab.count(css("#overview .gap-mark")) == 8
+  tab.type("Times", "125")
+  expect tab.count(css("#overview .axis.crowded")) == 1 and tab.count(css(".gap-mark")) == 0
 }
 
 test "an overflow runs off the end of the line, and a division by zero has no line" {
@@ -173,6 +180,12 @@ test "a large overflow gets no second line, and the figures give its input error
   tab = open_tab("/?a=200&op=multiply&b=3.3")
   expect tab.count(css(".plot")) == 1
   expect tab.texts(css("#ledger .input-error dd")) == ["−0.625"]
+}
+
+test "nor is there one for a true answer far past the largest number, when nothing overflows" {
+  tab = open_tab("/?a=0&b=1&times=1000&precision=3")
+  expect tab.count(css(".plot")) == 1 and tab.texts(css("#events strong")) == ["Stuck from step 17"]
+  expect tab.texts(css("#ledger .input-error dd")) == ["−983"]
 }
 
 test "an arrow says 0 just when its error is 0" {
