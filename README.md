@@ -70,8 +70,8 @@ no server. These commands need Node 22.15 or later, and some tests need Chromium
     and its caption says why any other has no point. Up to ten steps are listed, with the chosen one
     among them. Any step can be chosen by pointer or by keyboard, without the page jumping. All of
     this fits from 320 pixels up, and prints with backgrounds off. The top of the axis gives the
-    highest error whenever any is above zero, and the bottom the lowest whenever any is below, exactly
-    or with "about".
+    highest error whenever any is above zero, and the bottom the lowest whenever any is below,
+    exactly or with "about".
 17. **"A program prints" gives the decimal with the fewest significant digits that these bits would
     store as the computer's answer.** If several are that short it's the nearest to the answer, and if
     two are as near, the one whose last digit is even. So a finite number that's printed, typed back
@@ -86,10 +86,10 @@ no server. These commands need Node 22.15 or later, and some tests need Chromium
 20. **In the list of steps alone, a true answer of more than 30 characters says "about",** and is
     rounded to 20 significant digits, with a power of ten where that's shorter. The top of the page
     has the chosen step's whole true answer.
-21. **A link never gives another calculation without saying so.** If its scale, precision or operation
-    isn't allowed, the usual one is used, and a notice above the answer names the setting, what's
-    allowed and what's used. The notice goes for good once the calculation is changed. A setting
-    that's left out gets none, and a step or Times follows rules 11 and 13.
+21. **A link never gives another calculation without saying so.** If its scale, precision or
+    operation isn't allowed, the usual one is used, and a notice above the answer names the setting,
+    what's allowed and what's used. The notice goes for good once the calculation is changed. A
+    setting that's left out gets none, and a step or Times follows rules 11 and 13.
 22. **In the table of sizes and the table of ticks, what a program prints stays on one line,** and so
     does any other decimal of 16 characters or fewer, from 320 pixels up. Longer ones wrap, with all
     their digits, and nothing scrolls sideways.
@@ -111,8 +111,8 @@ Where the brief is silent, these were the choices.
 - Any divisor that's stored as zero is named as a division by zero, even in 0 ÷ 0.
 - A typed number may have up to 1,100 digits, and an exponent from -999 to 999.
 - A minus sign isn't a digit, so it's never marked.
-- A second line that's too crowded for its ticks is a plain band, unless it runs from −∞ to ∞. Then it
-  keeps the green marks of rule 8, since they're true of it too.
+- A second line that's too crowded for its ticks is a plain band, unless it runs from −∞ to ∞. Then
+  it keeps the green marks of rule 8, since they're true of it too.
 - In that caption, a number of more than 16 characters is shortened: a gap to its "about" size, and
   a mark's place to a power of 2. An error on the chart's axis is shortened as a gap is.
 - Times is read as the two numbers are, so 1e3 and 10.0 will do, and so will 1,000 with its comma.
@@ -120,8 +120,8 @@ Where the brief is silent, these were the choices.
 - The chosen step is kept when a number, the operation or the bits change. The address leaves the
   step out until one is chosen, which means the last.
 - In a link, bits are plain digits and an operation is in small letters, so 5.0, Divide and an empty
-  value each get the notice of rule 21. If a setting is given twice, the first counts. Choosing a step,
-  a tab or a zoom doesn't change the calculation, so the notice stays.
+  value each get the notice of rule 21. If a setting is given twice, the first counts. Choosing a
+  step, a tab or a zoom doesn't change the calculation, so the notice stays.
 - The chart and the list go on past the chosen step. If they reach an overflow there, the chart's
   caption names it, so that the list's ∞ has its cause. The top of the page only names it from
   its own step on.
@@ -179,8 +179,8 @@ only tested.
 - **The chart.** A step has a point just when there's a true answer and the computer's is finite.
   Its error is the computer's answer minus the true one. After an infinity or a NaN, no answer is
   finite. The axis has a top just when some step's error is above zero, and it's exactly the highest
-  of them. The same goes for the bottom and the lowest. Where the points go, and shortening those two
-  labels, are only tested. (chart.stet, errors.stet, run.stet)
+  of them. The same goes for the bottom and the lowest. Where the points go, and shortening those
+  two labels, are only tested. (chart.stet, errors.stet, run.stet)
 - **The errors.** At any step that has a true answer and a finite computer's answer, the two errors
   and the total are the differences that rule 4 gives, and they add up. At any other step, no number
   is given for the total. If the stored numbers have no exact result, none is given for the two
@@ -240,12 +240,12 @@ Besides what's named above:
 - Everything that's drawn, and that the page doesn't panic. Page tests read back the figures and the
   words beside them, and check on generated calculations that the figures shown add up. In Chromium
   they measure the arrows, the band's marks, the chart's points and the line over repeating digits.
-  At several widths they check rules 9 and 22, that the chart, the list and what a program prints all
-  fit, and that the step's slider stays still. test/colors.mjs checks that that line, the mark and the
-  parts of the number line and the chart stand out, in light, dark and high-contrast colors.
+  At several widths they check rules 9 and 22, that the chart, the list and what a program prints
+  all fit, and that the step's slider stays still. test/colors.mjs checks that that line, the mark
+  and the parts of the number line and the chart stand out, in light, dark and high-contrast colors.
   test/print.mjs prints to a PDF with backgrounds off, and finds the line's ticks, arrows and blue
-  stretch there, and the chart's points and lines. test/page_breaks.mjs reads where the text lands in
-  110 PDFs, with breaks all down the page, and checks that none overlaps and no doubling is cut.
+  stretch there, and the chart's points and lines. test/page_breaks.mjs reads where the text lands
+  in 110 PDFs, with breaks all down the page, and checks that none overlaps and no doubling is cut.
 
 ## The code
 

@@ -107,6 +107,7 @@ test "the widest numbers that can't be broken fit together in those tables" {
     "a=-0.0001220703125&b=-3.3e-19&scale=11&precision=52",
     "a=-140737488355328&b=-0.37&scale=8&precision=23",
     "a=-1&op=divide&b=3&times=200",
+    "a=-1&op=divide&b=-9&scale=11&precision=52",
   )
 
   tab = open_tab("/?{query}")
