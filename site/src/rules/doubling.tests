@@ -1,8 +1,8 @@
 import ./float { Format }
-import ./helpers { double, fraction, number, tiny }
+import ./helpers { byte, double, fraction, number }
 import ./notation
 
-fn worked(text: Str, format: Format = tiny) -> Working {
+fn worked(text: Str, format: Format = byte) -> Working {
   work(rounding.round(number(text), format)) else panic("that number has no working")
 }
 
@@ -27,7 +27,7 @@ test "a tenth is 1.6 times 2 to the -4, and its digits come from doubling 0.6" {
 expect chain(worked("1000", format: double)) == "1000 500 250 (4) 7.8125 3.90625 1.953125"
 expect chain(worked("1.5")) == "1.5" and worked("1.5").steps.size == 1
 expect notation.text(worked("0.01").scaled) == "0.64"
-expect work(rounding.round(number(each("0", "256")), tiny)) is none
+expect work(rounding.round(number(each("0", "256")), byte)) is none
 
 expect worked("0.1", format: double).cycle() == Cycle { first: 1, again: 5 }
 expect worked("1.05", format: double).cycle() == Cycle { first: 3, again: 7 }

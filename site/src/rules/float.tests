@@ -1,21 +1,21 @@
-import ./helpers { bits, double, fraction, number, tiny }
+import ./helpers { bits, byte, double, fraction, number }
 
-expect tiny.total_bits() == 8 and double.total_bits() == 64
+expect byte.total_bits() == 8 and double.total_bits() == 64
 expect (double.min_exponent(), double.max_exponent()) == (-1022, 1023)
-expect tiny.largest().value().equals(number("240"))
-expect tiny.smallest().value().equals(fraction(1, 512))
-expect bits(tiny.largest().next()) == "0 1111 000" and tiny.largest().next().is_infinite()
-expect bits(tiny.nan()) == "0 1111 100" and tiny.nan().is_nan()
+expect byte.largest().value().equals(number("240"))
+expect byte.smallest().value().equals(fraction(1, 512))
+expect bits(byte.largest().next()) == "0 1111 000" and byte.largest().next().is_infinite()
+expect bits(byte.nan()) == "0 1111 100" and byte.nan().is_nan()
 
 test "the three fields give the value" {
-  float = Float { format: tiny, is_negative: true, scale: 3, fraction: 5 }
+  float = Float { format: byte, is_negative: true, scale: 3, fraction: 5 }
   expect bits(float) == "1 0011 101"
   expect float.exponent() == -4
   expect float.value().equals(number("-0.1015625"))
 }
 
 test "counting up from zero visits every number once, in order" {
-  var float = tiny.zero(), count = 0
+  var float = byte.zero(), count = 0
   while float.is_finite() {
     expect float.value().is_below(float.next().value())
     float = float.next()

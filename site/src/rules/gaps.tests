@@ -1,4 +1,4 @@
-import ./helpers { double, tiny }
+import ./helpers { byte, double }
 import ./notation
 import ./number_line
 
@@ -12,7 +12,7 @@ expect doublings(4, 8) == "16 32 64 128"
 expect doublings(3, 8) == "1 2 4 8"
 expect doublings(2, 8) == "2"
 
-expect notation.text(smallest(tiny)) == "0.001953125" and notation.text(largest(tiny)) == "16"
+expect notation.text(smallest(byte)) == "0.001953125" and notation.text(largest(byte)) == "16"
 expect smallest(double).equals(Ratio.whole(1).scaled(2, -1074))
 expect largest(double).equals(Ratio.whole(1).scaled(2, 971))
 

@@ -3,6 +3,7 @@ import ./calculation { Calculation }
 import ./float { Float, Format }
 import ./operation { Operation }
 import ./ratio { Ratio }
+import ./rounding
 import ./run { Run, Times }
 import ./typed { Typed }
 
@@ -30,21 +31,29 @@ pub fn read_shown(text: Str) -> Ratio {
     .plus(quotient(number(cycle), number("9".repeat(cycle.size) + "0".repeat(places.size))))
 }
 
-pub const tiny = Format { scale_bits: 4, precision_bits: 3 }
+// These are sizes that the page offers.
+pub const byte = Format { scale_bits: 4, precision_bits: 3 }
 pub const lesson = Format { scale_bits: 4, precision_bits: 8 }
+pub const half = Format { scale_bits: 5, precision_bits: 10 }
 pub const double = Format { scale_bits: 11, precision_bits: 52 }
+
+// What a number is stored as when it's typed like this.
+pub fn stored(text: Str, format: Format = byte) -> Float {
+  found = entry(text)
+  rounding.round(found.value, format, is_zero_negative: found.has_minus).stored
+}
 
 pub fn bits(float: Float) -> Text {
   "{float.sign_bit()} {float.scale_bits()} {float.precision_bits()}"
 }
 
 // Repeats a sum that's written as in "0.1 + 0.2".
-pub fn run_of(sum: Str, times: Times, format: Format = tiny) -> Run {
+pub fn run_of(sum: Str, times: Times, format: Format = byte) -> Run {
   [first, symbol, second] = sum.words().list() else panic("the test's sum is misspelled")
   operation = Operation.all.first_where(it => it.symbol == symbol) else panic("no such operation")
   Run(entry(first), operation, entry(second), format, times)
 }
 
-pub fn work_out(sum: Str, times: Times = 1, format: Format = tiny) -> Calculation {
+pub fn work_out(sum: Str, times: Times = 1, format: Format = byte) -> Calculation {
   calculation.at_step(run_of(sum, times, format: format), times)
 }

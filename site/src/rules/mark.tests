@@ -1,8 +1,7 @@
-import ./helpers { double, fraction, number, work_out }
-import ./rounding
+import ./helpers { double, fraction, number, stored, work_out }
 
-fn cut(stored: Str, wanted: Ratio) -> Text {
-  (plain, marked) = against(rounding.round(number(stored), double).stored, wanted).cut()
+fn cut(answer: Str, wanted: Ratio) -> Text {
+  (plain, marked) = against(stored(answer, format: double), wanted).cut()
   "{plain}|{marked}"
 }
 

@@ -1,9 +1,8 @@
-import ./helpers { double, number, tiny }
+import ./helpers { byte, double, number, stored }
 import ./notation
 
 fn values(ticks: [Float]) -> Text { ticks.map(tick => notation.text(tick.value())).join(" ") }
-fn near(exact: Str, wanted: Str) -> Line { close_up(number(exact), number(wanted), tiny) }
-fn stored(text: Str) -> Float { rounding.round(number(text), tiny).stored }
+fn near(exact: Str, wanted: Str) -> Line { close_up(number(exact), number(wanted), byte) }
 
 expect values(near("16.5", "16.4").ticks()) == "15 16 18 20"
 expect values(near("-20", "-20").ticks()) == "−22 −20 −18"
@@ -13,7 +12,7 @@ expect values(near("20", "100").ticks()) == "18 20 22"
 expect values(near("-1e9", "-1e9").ticks()) == "−240 −224 −208"
 expect values(near("224", "224").widened(2).ticks()) == "176 192 208 224 240"
 expect values(near("20", "20").widened(4).labeled_ticks(stored("20"))) == "13 20 30"
-expect values(everything(tiny).labeled_ticks(stored("300"))) == "−240 240"
+expect values(everything(byte).labeled_ticks(stored("300"))) == "−240 240"
 
 test "positions are to scale, even where the gaps double" {
   line = near("16.5", "16.4")

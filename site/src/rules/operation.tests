@@ -1,7 +1,5 @@
 import ./float { Format }
-import ./helpers { double, fraction, number }
-
-const half = Format { scale_bits: 5, precision_bits: 10 }
+import ./helpers { double, fraction, half, number }
 
 fn from_bits(bits: u64, format: Format) -> Float {
   Float {

@@ -1,20 +1,13 @@
 import ./float { Format }
-import ./helpers { double, lesson, number, tiny, work_out }
+import ./helpers { byte, double, half, lesson, number, stored, work_out }
 import ./presets { Preset }
-import ./rounding
-import ./typed
 
-fn typed_in(entry: Str, format: Format) -> Float {
-  found = typed.parse(entry) catch _ { panic("it can't be typed back") }
-  rounding.round(found.value, format, is_zero_negative: found.has_minus).stored
-}
-
-fn printed(entry: Str, format: Format = double) -> Text { text(typed_in(entry, format)) }
+fn printed(entry: Str, format: Format = double) -> Text { text(stored(entry, format: format)) }
 
 test "no zeros end the digits after a point, and a whole number has no point" {
   expect ["1.50", "2.0", "1200", "-12.034", "0.0120"].map(entry => printed(entry))
     == ["1.5", "2", "1200", "−12.034", "0.012"]
-  expect printed("65504", format: Preset.half.format()) == "65500"
+  expect printed("65504", format: half) == "65500"
 }
 
 test "an exponent starts at 10¹⁶, and under 0.0001" {
@@ -45,7 +38,7 @@ test "what's printed is well formed, and is typed back as the same bits" (
   }
 
   shown = text(answer)
-  expect typed_in(shown, format) == answer
+  expect stored(shown, format: format) == answer
 
   size = number(shown).abs()
   (front, exponent) = shown.replace("−", "").cut('e')
@@ -59,7 +52,7 @@ test "what's printed is well formed, and is typed back as the same bits" (
 
 test "printing hides the error only if it gives the true answer, and there's an error to hide" {
   expect hides_error(work_out(each("0.1 + 0.1", "-0.1 × 2", "1e23 × 1"), format: double))
-  expect hides_error(work_out("0.1 + 0.2", format: tiny))
+  expect hides_error(work_out("0.1 + 0.2", format: byte))
   sum = each("0.1 + 0.2", "0.5 + 0.25", "1 ÷ 3", "0.1 − 0.1", "1 ÷ 0", "0 ÷ 0", "0.005 × 0.005")
   expect not hides_error(work_out(sum, format: lesson))
 }

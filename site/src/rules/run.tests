@@ -1,4 +1,4 @@
-import ./helpers { double, lesson, run_of, tiny }
+import ./helpers { byte, double, lesson, run_of }
 import ./notation
 
 fn answers(run: Run) -> List<Text> {
@@ -18,7 +18,7 @@ test "redoing a run is the same as typing it in the other size" {
   sum = each("1 ÷ -0", "-0 − 0", "0.1 + 0.2", "-1e-9 × 300")
   times = each(1, 7)
   expect run_of(sum, times).redone_in(double) == run_of(sum, times, format: double)
-  expect run_of(sum, times, format: double).redone_in(tiny) == run_of(sum, times)
+  expect run_of(sum, times, format: double).redone_in(byte) == run_of(sum, times)
 }
 
 test "a run of doubles agrees with a loop on this machine" (

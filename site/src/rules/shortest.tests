@@ -1,13 +1,13 @@
 import ./float { Format }
-import ./helpers { double, number, tiny }
-
-fn stored(text: Str, format: Format) -> Float { rounding.round(number(text), format).stored }
+import ./helpers { byte, double, number, stored }
 
 fn spelled(found: Figures) -> Text {
   "{if found.is_negative { "-" } else { "" }}{found.digits}e{found.tens}"
 }
 
-fn shortest(text: Str, format: Format = tiny) -> Text { spelled(for_answer(stored(text, format))) }
+fn shortest(text: Str, format: Format = byte) -> Text {
+  spelled(for_answer(stored(text, format: format)))
+}
 
 const coarse = Format { scale_bits: 5, precision_bits: 1 }
 
@@ -25,7 +25,7 @@ test "a power of ten has one digit, and is taken only if it's the nearest" {
 
 // 1e23 is halfway between two doubles.
 test "a decimal that's halfway to a neighbor belongs to the even number alone" {
-  even = stored("1e23", double)
+  even = stored("1e23", format: double)
   expect spelled(for_answer(even)) == "1e23"
   expect spelled(for_answer(even.next())) == "10000000000000001e7"
 }
@@ -51,7 +51,7 @@ test "every number of the small formats agrees with a search of all short decima
   for digits in 1..1000 {
     if digits % 10 == 0 { continue }
     for tens in -5..=2 {
-      float = stored("{digits}e{tens}", format)
+      float = stored("{digits}e{tens}", format: format)
       key = (float.scale, float.fraction)
       if best.get(key) is some(held) and not is_better((digits, tens), held, float) { continue }
       best[key] = (digits, tens)
