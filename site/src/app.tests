@@ -1,6 +1,8 @@
 import test_tabs { BrowserTab, css, open_tab }
 import url
 import ./rules/helpers { number, read_shown }
+import ./rules/ratio { Ratio }
+import ./views/page_helpers { FewPrecisionBits, FewScaleBits, OneDigit, ledger_answer }
 
 with test_tabs
 
@@ -115,28 +117,41 @@ test "the longest stored value is shown whole, and can be pasted back" {
 }
 
 // With so few bits, these numbers often overflow, underflow and tie.
-type Digit = Int where -9 <= it <= 9
-type FewBits = Int where 2 <= it <= 5
-
 test "every part of the page draws, whatever goes wrong in the calculation" (
-  a: (Digit, Digit),
+  a: (OneDigit, OneDigit),
   op: Operation,
-  b: (Digit, Digit),
-  scale: FewBits,
-  precision: FewBits,
+  b: (OneDigit, OneDigit),
+  scale: FewScaleBits,
+  precision: FewPrecisionBits,
 ) {
   set_time_limit(5m)
   numbers = "a={a.0}e{a.1 / 2}&op={op.name}&b={b.0}e{b.1 / 2}"
-  tab = open_tab("/?{numbers}&scale={scale}&precision={precision - 1}")
+  tab = open_tab("/?{numbers}&scale={scale}&precision={precision}")
   tab.click(op.result_name)
-  expect tab.count(css("#packed .cells span")) == scale + precision
+  expect tab.count(css("#packed .cells span")) == 1 + scale + precision
 
   // The top of the page may add zeros, and then marks the last.
-  (stored, shown) = (tab.texts(css("#ledger dd"))[4], tab.texts(css("#stored-answer .exact"))[0])
+  (stored, shown) = (ledger_answer(tab), tab.texts(css("#stored-answer .exact"))[0])
   if shown != stored {
     expect shown.starts_with(stored) and number(shown).equals(number(stored))
     expect tab.texts(css("#answer mark")) == ["0"]
   }
+}
+
+// The stored numbers that the operation was given, their exact result, and the computer's answer.
+data LedgerFigures { left: Ratio, right: Ratio, exact: Ratio, answer: Ratio }
+
+// Reads the rows under the line, and checks that they lead from this true answer to the computer's.
+fn checked_ledger(tab: BrowserTab, op: Operation, expected: Ratio) -> LedgerFigures {
+  [wanted, input, left, right, exact, added, answer, total] = tab.texts(css("#ledger .exact"))
+      .map(shown => read_shown(shown))
+    else panic("a figure is missing")
+
+  expect wanted.equals(expected)
+  expect op.exactly(left, right) is some(of_stored) and of_stored.equals(exact)
+  expect wanted.plus(input).equals(exact) and exact.plus(added).equals(answer)
+  expect input.plus(added).equals(total)
+  LedgerFigures { left, right, exact, answer }
 }
 
 type Hundredths = Int where -999 <= it <= 999
@@ -151,20 +166,13 @@ test "the figures that are shown add up, and agree from one part to the next" (
   set_time_limit(5m)
   expected = op.exactly(number("{a}e-2"), number("{b}e-2")) else return
   tab = open_tab("/?a={a}e-2&op={op.name}&b={b}e-2&scale=6&precision={precision}")
-  [wanted, input, left, right, exact, added, answer, total] = tab.texts(css("#ledger .exact"))
-      .map(shown => read_shown(shown))
-    else panic("a figure is missing")
-
-  expect wanted.equals(expected)
-  expect op.exactly(left, right) is some(of_stored) and of_stored.equals(exact)
-  expect wanted.plus(input).equals(exact) and exact.plus(added).equals(answer)
-  expect input.plus(added).equals(total)
-  expect read_shown(tab.texts(css("#close-up td .chosen"))[0]).equals(answer)
+  figures = checked_ledger(tab, op, expected)
+  expect read_shown(tab.texts(css("#close-up td .chosen"))[0]).equals(figures.answer)
 
   for (stage, before, after) in [
-    ("first number", number("{a}e-2"), left),
-    ("second number", number("{b}e-2"), right),
-    (op.result_name, exact, answer),
+    ("first number", number("{a}e-2"), figures.left),
+    ("second number", number("{b}e-2"), figures.right),
+    (op.result_name, figures.exact, figures.answer),
   ] {
     tab.click(stage)
     worth = tab.texts(css("#worth .exact")).map(shown => read_shown(shown))
@@ -221,15 +229,15 @@ type FewSteps = Int where 1 <= it <= 12
 
 // With so few bits, these runs often overflow, underflow and get stuck.
 test "at any step the figures add up, and an infinity or a NaN has its cause named" (
-  a: Digit,
+  a: OneDigit,
   op: Operation,
-  b: (Digit, Digit),
-  precision: FewBits,
+  b: (OneDigit, OneDigit),
+  precision: FewPrecisionBits,
   step: FewSteps,
 ) {
   set_time_limit(5m)
   second = "{b.0}e{b.1 / 4}"
-  tab = open_tab("/?a={a}&op={op.name}&b={second}&precision={precision}&times=12&step={step}")
+  tab = open_tab("/?a={a}&op={op.name}&b={second}&precision={precision + 1}&times=12&step={step}")
   shown = tab.texts(css("#stored-answer .exact"))[0]
   if shown is "∞" | "−∞" | "NaN" {
     named = tab.texts(css("#events strong"))
@@ -247,19 +255,13 @@ test "at any step the figures add up, and an infinity or a NaN has its cause nam
     expected = op.exactly(expected, number(second)) else panic("it's finite")
   }
 
-  [wanted, input, left, right, exact, added, answer, total] = tab.texts(css("#ledger .exact"))
-      .map(figure => read_shown(figure))
-    else panic("a figure is missing")
-
-  expect wanted.equals(expected) and answer.equals(number(shown))
-  expect op.exactly(left, right) is some(of_stored) and of_stored.equals(exact)
-  expect wanted.plus(input).equals(exact) and exact.plus(added).equals(answer)
-  expect input.plus(added).equals(total)
+  figures = checked_ledger(tab, op, expected)
+  expect figures.answer.equals(number(shown))
 
   // The step starts from what a run that ends one step sooner stores.
   if step > 1 {
     tab.type("Times", "{step - 1}")
-    expect number(tab.texts(css("#stored-answer .exact"))[0]).equals(left)
+    expect number(tab.texts(css("#stored-answer .exact"))[0]).equals(figures.left)
   }
 }
 

@@ -2,6 +2,7 @@ import test_tabs { BrowserTab, css, open_tab }
 import ../rules/helpers { number, read_shown }
 import ../rules/operation { Operation }
 import ../rules/ratio { Ratio }
+import ./page_helpers { FewPrecisionBits, TwoDigits, headline, in_double, in_float, ledger_answer }
 
 with test_tabs
 
@@ -96,14 +97,6 @@ test "an answer of 0 is marked when that digit is wrong" {
     and tab.texts(css("#answer mark")) == ["0"]
 }
 
-// The answer at the top of the page, with its marked digits in square brackets.
-fn headline(tab: BrowserTab) -> Text {
-  shown = tab.texts(css("#stored-answer .exact"))[0]
-  if tab.count(css("#answer mark")) == 0 { return shown }
-  marked = tab.texts(css("#answer mark")).join("")
-  "{shown.strip_suffix(marked) else panic("the mark stops before the answer does")}[{marked}]"
-}
-
 test "the mark starts at the place of the total error's first digit" {
   tab = open_tab("/")
   for (query, expected) in [
@@ -133,7 +126,7 @@ test "an answer that ends before its error starts gets zeros, but only at the to
   ] {
     tab.visit("/?{query}")
     expect headline(tab) == padded
-    expect tab.texts(css("#ledger dd"))[4] == plain and tab.texts(css("td .chosen"))[0] == plain
+    expect ledger_answer(tab) == plain and tab.texts(css("td .chosen"))[0] == plain
     expect tab.texts(css("#events strong")).join(", ") == named
   }
 }
@@ -166,23 +159,21 @@ test "the mark's tooltip says where it starts" {
     == "Highlighted from the decimal place of the total error's first nonzero digit"
 }
 
-type Whole = Int where -99 <= it <= 99
 type Gap = Int where -3 <= it <= 3
-type FewBits = Int where 1 <= it <= 4
 
 // The two numbers are near each other, so that a difference often loses all of its digits. With 6
 // bits of scale nothing here overflows.
 test "an answer is marked just when it's wrong, from its error's place, and keeps its value" (
-  a: Whole,
+  a: TwoDigits,
   gap: Gap,
-  precision: FewBits,
+  precision: FewPrecisionBits,
 ) {
   set_time_limit(5m)
   tab = open_tab("/?a={a}.1&b={a + gap}&scale=6&precision={precision}")
   for op in Operation.all {
     tab.click(op.label)
     wanted = op.exactly(number("{a}.1"), number("{a + gap}")) else continue
-    stored = tab.texts(css("#ledger dd"))[4]
+    stored = ledger_answer(tab)
     error = number(stored).minus(wanted).abs()
     (before, some(rest)) = headline(tab).cut('[') else {
       expect error.is_zero() and headline(tab) == stored
@@ -269,9 +260,6 @@ test "the verdict says that everything fits only if nothing so far was rounded" 
   }
 }
 
-const in_double = "scale=11&precision=52"
-const in_float = "scale=8&precision=23"
-
 // What a program prints, and whether the page says that this hides the error.
 fn printed(tab: BrowserTab) -> (Text, Bool) {
   (tab.texts(css("#printed-answer")).join(""), tab.count(css("#hidden-error")) == 1)
@@ -354,10 +342,10 @@ test "the longest number that's printed fits from 320 pixels up, and can be past
     expect not tab.overflows_horizontally(css("html"))
   }
 
-  (answer, pasted) = (tab.texts(css("#ledger dd"))[4], printed(tab).0)
+  (answer, pasted) = (ledger_answer(tab), printed(tab).0)
   tab.type("First number", "")
   tab.paste("First number", pasted)
-  expect tab.texts(css("#ledger dd"))[4] == answer
+  expect ledger_answer(tab) == answer
 }
 
 test "when a right answer is printed as another number, one sentence says why" {
@@ -403,10 +391,10 @@ test "the opening page's verdict says what a program would compare" {
 
 // Eighths often fit in these bits, so many of these answers are right. Nothing here overflows.
 test "every verdict names the computer's answer, and a sentence explains a misleading print" (
-  a: Whole,
+  a: TwoDigits,
   op: Operation,
   b: Gap,
-  precision: FewBits,
+  precision: FewPrecisionBits,
   is_repeated: Bool,
 ) {
   set_time_limit(5m)
