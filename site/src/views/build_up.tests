@@ -19,6 +19,15 @@ test "a chosen step is shown and kept in the address, until Times is set" {
   expect chosen(tab) == "Step 12 of 12" and tab.value("Step") == "12"
 }
 
+test "the line and the result's working are for the chosen step" {
+  tab = open_tab("/?a=0&b=0.1&times=10&step=3")
+  expect tab.texts(css("#close-up td .chosen")) == ["0.30078125"] and tab.count(css("#tie")) == 1
+  tab.click("sum")
+  expect tab.texts(css("#worth .exact")) == ["0.30078125", "+0.00048828125"]
+  tab.click("first number")
+  expect tab.texts(css("#worth .exact")) == ["0", "0"]
+}
+
 test "the buttons go one step at a time, and stop at the ends with the focus still on them" {
   tab = open_tab("/?times=3")
   for (label, steps) in [("Previous step", [2, 1, 1]), ("Next step", [2, 3, 3])] {

@@ -22,6 +22,16 @@ test "the line is over just the digits that repeat" {
   expect tab.texts(css("#answer .cycle")) == ["27"]
 }
 
+test "the longest stored value is shown whole, and can be pasted back" {
+  set_time_limit(120s)
+  tab = open_tab("/?a=-5e-324&b=0&scale=11&precision=52")
+  shown = tab.texts(css("#stored-answer .exact"))[0]
+  expect shown.char_count() == 1077 and shown.ends_with("7265625")
+  tab.type("First number", "")
+  tab.paste("First number", shown)
+  expect tab.texts(css("#ledger .total dd")) == ["0"]
+}
+
 test "every digit of a long number is on a phone's screen" {
   set_time_limit(120s)
   tab = open_tab("/?a=1e-300&op=divide&b=0.7&scale=11&precision=52")

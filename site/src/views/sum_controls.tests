@@ -2,6 +2,30 @@ import test_tabs { css, open_tab }
 
 with test_tabs
 
+test "each operation uses the numbers in the order that they were typed" {
+  tab = open_tab("/")
+  tab.type("First number", "3")
+  tab.type("Second number", "-4")
+  for (label, answer) in [
+    ("Subtract", "7"), ("Multiply", "−12"), ("Divide", "−0.75"), ("Add", "−1"),
+  ] {
+    tab.click(label)
+    expect tab.texts(css("#answer dd")) == [answer, answer, answer]
+    expect tab.name_of(css(".segmented [aria-pressed=true]")) == label
+  }
+}
+
+test "a mistyped number gets advice, and no answer is left showing" {
+  tab = open_tab("/")
+  tab.type("Second number", "0,2")
+  expect tab.texts(css("#second-advice")) == ["Use a point and no commas, as in 1234.5."]
+  expect tab.count(css("#answer")) == 0
+
+  tab.type("Second number", "0.25")
+  expect tab.attribute("Second number", "aria-invalid") == "false"
+  expect tab.texts(css("#true-answer")) == ["0.35"]
+}
+
 test "the two numbers' boxes are level on a small phone" {
   tab = open_tab("/")
   tab.resize(320, 640)
