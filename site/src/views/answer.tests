@@ -1,6 +1,6 @@
 // The top of the page as a whole. Its mark, its verdict and what's printed have files of their own.
 import test_tabs { css, open_tab }
-import ./page_helpers { headline }
+import ./page_helpers { headline, in_byte }
 
 with test_tabs
 
@@ -19,6 +19,22 @@ test "each answer is beside its own name, and a zero keeps its sign" {
   tab = open_tab("/?a=-0.005&op=multiply&b=0.005")
   expect tab.texts(css("#answer dl > *"))
     == ["The true answer", "−0.000025", "The computer's", "−0.00000", "A program prints", "−0"]
+}
+
+// A minus sign counts as three, and the brackets around repeating digits as two.
+test "the answers are in smaller type once one is longer than 26 bytes" {
+  tab = open_tab("/")
+  for (query, is_small) in [
+    ("a=1e25&b=0", false),
+    ("a=1e26&b=0", true),
+    ("a=-1e22&b=0", false),
+    ("a=-1e23&b=0", true),
+    ("a=1&op=divide&b=23&{in_byte}", false),
+    ("a=1&op=divide&b=230&{in_byte}", true),
+  ] {
+    tab.visit("/?{query}")
+    expect tab.count(css("#answer dl")) == 1 and tab.count(css("#answer dl.long")) == Int(is_small)
+  }
 }
 
 test "the top of the page has the chosen step's answers, and names what has happened so far" {

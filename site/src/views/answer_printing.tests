@@ -1,6 +1,6 @@
 // What a program prints, and the two sentences that say when that would mislead.
 import test_tabs { BrowserTab, css, open_tab }
-import ./page_helpers { headline, in_double, in_float, ledger_answer }
+import ./page_helpers { headline, in_byte, in_double, in_float, ledger_answer }
 
 with test_tabs
 
@@ -108,6 +108,16 @@ test "when a right answer is printed as another number, one sentence says why" {
       == "Only the printing differs: a program prints the shortest decimal that's stored as the "
         + "computer's answer, and here that's a nearby number."
   }
+}
+
+test "the printing is blamed beside an answer that's right by luck too" {
+  tab = open_tab("/?a=0.126&b=0.0615&{in_byte}")
+  expect headline(tab) == "0.1875" and printed(tab) == ("0.19", false)
+  [verdict, sentence] = tab.texts(css("#answer > p")) else panic("there should be two")
+  expect verdict
+    == "The computer's answer is exactly right, although an input had to be rounded. "
+      + "Its error didn't reach the answer."
+  expect sentence.starts_with("Only the printing differs")
 }
 
 test "the printing isn't blamed if the answer is wrong, or is printed at its own value" {

@@ -18,3 +18,11 @@ test "a preset moves the sliders, and moving one leaves the preset" {
   expect tab.is_visible("From 0.0625 to 14")
   expect tab.is_visible("Gets from 1 to 2 in 4 steps")
 }
+
+test "the smallest number is exact up to 11 characters, and then says about" {
+  tab = open_tab("/")
+  tab.click("Byte")
+  expect tab.texts(css("label.scale small")) == ["From 0.001953125 to 240"]
+  tab.type("Precision", "4")
+  expect tab.texts(css("label.scale small")) == ["From about 9.77 × 10⁻⁴ to 248"]
+}

@@ -1,4 +1,5 @@
 import test_tabs { BrowserTab, css, open_tab }
+import ./page_helpers { in_byte }
 
 with test_tabs
 
@@ -37,6 +38,27 @@ test "an error on the axis has a line over its repeating digits, or says about i
   expect tab.texts(css("#chart .cycle")) == ["6"]
   tab.visit("/?a=0&b=1e-999&times=1000")
   expect tab.texts(css("#chart .lowest")) == ["about −1.00 × 10⁻⁹⁹⁶"]
+}
+
+test "an error on the axis is exact up to 16 characters, with a minus and brackets but no plus" {
+  tab = open_tab("/")
+  for (query, end, label) in [
+    ("a=0.49993896484375&b=0", "highest", "+0.00006103515625"),
+    ("a=-0.49993896484375&b=0", "lowest", "about −6.10 × 10⁻⁵"),
+    ("a=1&op=divide&b=7&{in_byte}", "lowest", "about −2.23 × 10⁻³"),
+    ("a=1&op=divide&b=3", "lowest", "−0.0003255208(3)"),
+  ] {
+    tab.visit("/?{query}&times=2")
+    expect tab.texts(css("#chart .{end}")) == [label]
+  }
+
+  expect tab.texts(css("#chart .lowest .cycle")) == ["3"]
+}
+
+test "the points are smaller from 41 steps on" {
+  (times, radius) = each((40, "3.5"), (41, "1.5"))
+  tab = open_tab("/?a=0&b=0.1&times={times}")
+  expect tab.count(css("#chart .point[r='{radius}']")) == times
 }
 
 test "the caption says why a step has no point" {

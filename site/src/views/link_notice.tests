@@ -48,6 +48,13 @@ test "a link without a slip gets no notice, and nor does any example" {
   }
 }
 
+test "if a link gives a setting twice, the first counts" {
+  tab = open_tab("/?scale=5&scale=99")
+  expect tab.value("Scale") == "5" and notices(tab) == []
+  tab.visit("/?scale=99&scale=5")
+  expect tab.value("Scale") == "4" and notices(tab) == [wrong_scale]
+}
+
 // Ways to write a setting in a link. Most of them are slips, for some settings at least.
 type Spelling = plain | padded | left_out | empty | spaced | decimal | capital | shortened
 type NearBits = Int where -1 <= it <= 54
@@ -129,4 +136,10 @@ test "a link's notice lasts while its calculation does, and comes back with it" 
   tab.type("First number", "2")
   tab.type("First number", "1")
   expect notices(tab) == []
+}
+
+test "choosing a tab leaves a link's notice up" {
+  tab = open_tab("/?op=div")
+  tab.click("second number")
+  expect tab.texts(css("#worth dd"))[0] == "0.2001953125" and notices(tab) == [wrong_operation]
 }

@@ -1,4 +1,5 @@
 import test_tabs { BrowserTab, css, open_tab }
+import ./page_helpers { in_half }
 
 with test_tabs
 
@@ -39,6 +40,18 @@ test "negative numbers give the mirror image" {
   expect drawn_between(tab, ".input-error") == (50, 58)
   expect drawn_between(tab, ".operation-error") == (36, 50)
   expect tab.count(css(".leftward")) == 2
+}
+
+test "the ticks have their values under them only if none is longer than 14 characters" {
+  values: List<Text> = ["0.299560546875", "0.2998046875", "0.300048828125", "0.30029296875"]
+  tab = open_tab("/?a=0.1&b=0.2&{in_half}")
+  tab.resize(1280, 1000)
+  expect tab.texts(css(".tick-label span")) == values
+  expect tab.bounding_boxes(css(".tick-label span")).count(box => box.width > 0.0) == 4
+
+  tab.visit("/?a=-0.1&b=-0.2&{in_half}")
+  expect tab.texts(css(".tick-label")) == ["A", "B", "C", "D"]
+  expect tab.texts(css("#close-up td .exact")) == values.reversed().map(value => "−{value}")
 }
 
 test "a tie is named beside the line, at any zoom" {
@@ -138,6 +151,14 @@ test "a double's marks and gaps are too long to write out" {
     css("#close-up .caption"),
     "The smallest gap is about 4.94 × 10⁻³²⁴, and the largest is about 2.00 × 10²⁹².",
   )
+}
+
+// The Lesson size's smallest gap has 16 characters, and is written out.
+test "a gap of 17 characters has only its rough size" {
+  tab = open_tab("/?scale=4&precision=9")
+  tab.click("Show all")
+  expect tab.texts(css("#close-up .caption p"))[0]
+    .ends_with("The smallest gap is about 3.05 × 10⁻⁵, and the largest is 0.25.")
 }
 
 test "the zoom buttons stay where they are when the caption grows" {

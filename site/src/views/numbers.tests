@@ -1,6 +1,7 @@
 import test_tabs { BrowserTab, css, open_tab }
 import ../rules/operation { Operation }
 import ../rules/presets { Preset }
+import ./page_helpers { in_double }
 
 with test_tabs
 
@@ -20,6 +21,19 @@ test "the line is over just the digits that repeat" {
   tab = open_tab("/?a=-1&op=divide&b=44")
   expect tab.texts(css("#true-answer .exact")) == ["−0.02(27)"]
   expect tab.texts(css("#answer .cycle")) == ["27"]
+}
+
+test "a number is followed by its rough size from 10⁷ up, and under 10⁻⁶" {
+  tab = open_tab("/")
+  for (typed, shown) in [
+    ("9999999", "9999999"),
+    ("1e7", "10000000 (about 1.00 × 10⁷)"),
+    ("0.000001", "0.000001"),
+    ("0.0000009", "0.0000009 (about 9.00 × 10⁻⁷)"),
+  ] {
+    tab.visit("/?a={typed}&b=0&{in_double}")
+    expect tab.texts(css("#true-answer")) == [shown]
+  }
 }
 
 test "the longest stored value is shown whole, and can be pasted back" {

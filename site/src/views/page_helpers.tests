@@ -1,7 +1,9 @@
 // What the tests of more than one part of the page read from it, and the inputs that they share.
 import test_tabs { BrowserTab, css }
 
-// The bits of two sizes, as an address gives them.
+// The bits of some sizes, as an address gives them.
+pub const in_byte = "scale=4&precision=3"
+pub const in_half = "scale=5&precision=10"
 pub const in_float = "scale=8&precision=23"
 pub const in_double = "scale=11&precision=52"
 
