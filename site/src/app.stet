@@ -90,8 +90,8 @@ view Results(run: Run, step: Int, edit stage: Stage, on.choose: Int) {
 view Breakdown(done: Calculation) {
   <section>
     <h2>"Where the error comes from"</h2>
-    if done.true_answer is some(wanted) and done.outcome is :rounded(step) {
-      <Neighbors wanted={wanted} step={step} result_name={done.operation.result_name}/>
+    if done.true_answer is some(wanted) and done.outcome is :rounded(rounding) {
+      <Neighbors wanted={wanted} rounding={rounding} result_name={done.operation.result_name}/>
     } else {
       <p id="no-line">
         "The stored numbers have no exact {done.operation.result_name}, "

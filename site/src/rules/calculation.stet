@@ -50,6 +50,6 @@ pub fn Calculation.rounding_at(self, stage: Stage) -> Rounding? {
   match stage {
     :first => @first
     :second => @second
-    :result => if @outcome is :rounded(step) { step } else { none }
+    :result => if @outcome is :rounded(rounding) { rounding } else { none }
   }
 }

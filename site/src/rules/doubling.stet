@@ -2,7 +2,7 @@
 import big
 import ./float { Float, PrecisionBits }
 import ./ratio { Ratio }
-import ./rounding { Place, Rounding, is_placed }
+import ./rounding { Place, Rounding, is_placed, sizes_grow }
 
 part proofs/doubling
 

@@ -9,14 +9,18 @@ pub type Error = exact(Ratio) | infinite | unmeasurable
 
 pub data Errors { input: Error, operation: Error, total: Error }
 
-pub fn of_rounding(step: Rounding) -> Error {
-  claim if step.overflowed() {
+pub fn of_rounding(rounding: Rounding) -> Error {
+  claim if rounding.overflowed() {
     result is :infinite
   } else {
-    result is :exact(error) and is_difference(error, step.stored.value(), step.exact)
+    result is :exact(error) and is_difference(error, rounding.stored.value(), rounding.exact)
   }
 
-  if step.overflowed() { :infinite } else { :exact(step.stored.value().minus(step.exact)) }
+  if rounding.overflowed() {
+    :infinite
+  } else {
+    :exact(rounding.stored.value().minus(rounding.exact))
+  }
 }
 
 spec fn is_difference(error: Ratio, has: Ratio, wanted: Ratio) -> Bool {
@@ -43,23 +47,23 @@ proof fn differences_add_up(
 
 pub fn split(done: Calculation) -> Errors {
   claim if done.true_answer is some(wanted)
-      and done.outcome is :rounded(step)
-      and not step.overflowed() {
+      and done.outcome is :rounded(rounding)
+      and not rounding.overflowed() {
     result.input is :exact(input)
       and result.operation is :exact(added)
       and result.total is :exact(total)
-      and is_difference(input, step.exact, wanted)
-      and is_difference(added, done.answer().value(), step.exact)
+      and is_difference(input, rounding.exact, wanted)
+      and is_difference(added, done.answer().value(), rounding.exact)
       and is_difference(total, done.answer().value(), wanted)
       and add_up(input, added, total)
   }
 
   // The input error can still be measured if it's only the result that overflows.
   claim if done.true_answer is some(wanted)
-      and done.outcome is :rounded(step)
-      and step.overflowed() {
+      and done.outcome is :rounded(rounding)
+      and rounding.overflowed() {
     result.input is :exact(input)
-      and is_difference(input, step.exact, wanted)
+      and is_difference(input, rounding.exact, wanted)
       and result.operation is :infinite
   }
 
@@ -76,17 +80,17 @@ pub fn split(done: Calculation) -> Errors {
   }
 
   wanted = done.true_answer else return without_rounding(:unmeasurable)
-  :rounded(step) = done.outcome
+  :rounded(rounding) = done.outcome
     else return without_rounding(if done.answer().is_nan() { :unmeasurable } else { :infinite })
 
-  input = step.exact.minus(wanted)
-  if step.overflowed() {
+  input = rounding.exact.minus(wanted)
+  if rounding.overflowed() {
     return Errors { input: :exact(input), operation: :infinite, total: :infinite }
   }
 
-  stored = step.stored.value()
-  (added, total) = (stored.minus(step.exact), stored.minus(wanted))
-  proof differences_add_up(wanted, step.exact, stored, input, added, total)
+  stored = rounding.stored.value()
+  (added, total) = (stored.minus(rounding.exact), stored.minus(wanted))
+  proof differences_add_up(wanted, rounding.exact, stored, input, added, total)
   Errors { input: :exact(input), operation: :exact(added), total: :exact(total) }
 }
 

@@ -99,13 +99,13 @@ fn happens(event: Event, run: Run, step: Int) -> Bool {
   claim if event == :overflow(:first) { result == run.first.overflowed() }
   claim if event == :overflow(:second) { result == run.second.overflowed() }
   claim if event == :overflow(:result) {
-    result == (outcome is :rounded(made) and made.overflowed())
+    result == (outcome is :rounded(rounding) and rounding.overflowed())
   }
 
   claim if event == :underflow(:first) { result == run.first.underflowed() }
   claim if event == :underflow(:second) { result == run.second.underflowed() }
   claim if event == :underflow(:result) {
-    result == (outcome is :rounded(made) and made.underflowed())
+    result == (outcome is :rounded(rounding) and rounding.underflowed())
   }
 
   claim if event == :division_by_zero {
@@ -118,10 +118,10 @@ fn happens(event: Event, run: Run, step: Int) -> Bool {
   match event {
     :overflow(:first) => run.first.overflowed()
     :overflow(:second) => run.second.overflowed()
-    :overflow(:result) => run.outcome(step) is :rounded(made) and made.overflowed()
+    :overflow(:result) => run.outcome(step) is :rounded(rounding) and rounding.overflowed()
     :underflow(:first) => run.first.underflowed()
     :underflow(:second) => run.second.underflowed()
-    :underflow(:result) => run.outcome(step) is :rounded(made) and made.underflowed()
+    :underflow(:result) => run.outcome(step) is :rounded(rounding) and rounding.underflowed()
     :division_by_zero => run.operation.divides_by_zero(run.second.stored)
     :not_a_number => run.answer(step).is_nan()
     :stuck => run.times() > 1 and run.is_stuck(step)

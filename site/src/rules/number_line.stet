@@ -3,7 +3,7 @@ import big
 import ./float { Float, Format }
 import ./gaps
 import ./ratio { Ratio }
-import ./rounding { Rounding }
+import ./rounding { Rounding, round, sizes_grow }
 
 part proofs/number_line
 
@@ -49,9 +49,9 @@ pub spec fn Line.spans(self, number: Ratio) -> Bool {
 }
 
 // Whether the stretch takes in the storable numbers on both sides of one that was rounded.
-pub spec fn Line.holds_neighbors(self, step: Rounding) -> Bool {
-  @holds(step.inner)
-    and (step.place == :on_inner or step.outer().is_infinite() or @holds(step.outer()))
+pub spec fn Line.holds_neighbors(self, rounding: Rounding) -> Bool {
+  @holds(rounding.inner)
+    and (rounding.place == :on_inner or rounding.outer().is_infinite() or @holds(rounding.outer()))
 }
 
 pub data Spot { percent: F64, is_in_view: Bool }
@@ -59,7 +59,7 @@ pub data Spot { percent: F64, is_in_view: Bool }
 // Reaches one tick past the neighbors of each of these numbers.
 pub fn around(numbers: [Ratio], format: Format) -> Line {
   claim every number in numbers {
-    if rounding.round(number, format) returns step { result.holds_neighbors(step) }
+    if round(number, format) returns rounding { result.holds_neighbors(rounding) }
   }
 
   claim if numbers.size == 1 { result.high - result.low <= 3 }
@@ -87,21 +87,26 @@ pub fn around(numbers: [Ratio], format: Format) -> Line {
 }
 
 fn neighbors(number: Ratio, format: Format) -> List<Int> {
-  claim if rounding.round(number, format) returns step {
-    result.has(rank(step.inner)) and (step.place == :on_inner or result.has(rank(step.outer())))
+  claim if round(number, format) returns rounding {
+    result.has(rank(rounding.inner))
+      and (rounding.place == :on_inner or result.has(rank(rounding.outer())))
   }
 
   claim every a in result {
     every b in result { a - b <= 1 }
   }
 
-  step = rounding.round(number, format)
-  if step.place == :on_inner { [rank(step.inner)] } else { [rank(step.inner), rank(step.outer())] }
+  rounding = round(number, format)
+  if rounding.place == :on_inner {
+    [rank(rounding.inner)]
+  } else {
+    [rank(rounding.inner), rank(rounding.outer())]
+  }
 }
 
 // Shows the neighbors of an exact result, and takes in the true answer too if that's near.
 pub fn close_up(exact: Ratio, wanted: Ratio, format: Format) -> Line {
-  claim if rounding.round(exact, format) returns step { result.holds_neighbors(step) }
+  claim if round(exact, format) returns rounding { result.holds_neighbors(rounding) }
   claim not result.is_crowded()
 
   both = around([exact, wanted], format)

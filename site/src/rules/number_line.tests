@@ -40,6 +40,6 @@ test "a number is drawn in the catchment of the one it's stored as" (
 ) {
   exact = Ratio.whole(digits).scaled(2, twos / 2)
   line = around([exact], format)
-  (from, to) = line.catchment(rounding.round(exact, format).stored)
+  (from, to) = line.catchment(round(exact, format).stored)
   expect from <= line.spot(exact).percent <= to
 }

@@ -2,7 +2,7 @@
 import big
 import ./float { Float }
 import ./ratio { Ratio }
-import ./rounding { Rounding }
+import ./rounding { Rounding, round }
 
 part proofs/operation
 
@@ -70,7 +70,7 @@ pub type Outcome = rounded(Rounding) | by_rule(Float)
 
 pub fn Outcome.stored(self) -> Float {
   match self {
-    :rounded(step) => step.stored
+    :rounded(rounding) => rounding.stored
     :by_rule(float) => float
   }
 }
@@ -78,7 +78,7 @@ pub fn Outcome.stored(self) -> Float {
 // An operation rounds by the rules, unless it's given an infinity or a NaN, or divides by zero.
 pub spec fn Operation.may_give(self, outcome: Outcome, left: Float, right: Float) -> Bool {
   match outcome {
-    :rounded(step) => left.is_finite() and step.is_correct(right.format)
+    :rounded(rounding) => left.is_finite() and rounding.is_correct(right.format)
     :by_rule(float) => float.format == right.format
       and not float.is_finite()
       and (not left.is_finite() or not right.is_finite() or @divides_by_zero(right))
@@ -88,9 +88,9 @@ pub spec fn Operation.may_give(self, outcome: Outcome, left: Float, right: Float
 pub fn Operation.perform(self, left: Float, right: Float) -> Outcome {
   claim if left.format == right.format { @may_give(result, left, right) }
   claim if left.is_finite() and right.is_finite() and not @divides_by_zero(right) {
-    result is :rounded(step)
-      and some(step.exact) == @exactly(left.value(), right.value())
-      and step.is_correct(left.format)
+    result is :rounded(rounding)
+      and some(rounding.exact) == @exactly(left.value(), right.value())
+      and rounding.is_correct(left.format)
   }
 
   // A division by zero never passes for an ordinary number.
@@ -102,7 +102,7 @@ pub fn Operation.perform(self, left: Float, right: Float) -> Outcome {
   // Nor does an input that overflowed, except that dividing by one gives zero.
   claim if left.is_infinite() or right.is_infinite() {
     if self == :divide and left.is_finite() {
-      result is :rounded(step) and step.exact.top() == 0 and step.stored.is_zero()
+      result is :rounded(rounding) and rounding.exact.top() == 0 and rounding.stored.is_zero()
     } else {
       result is :by_rule(float) and not float.is_finite()
     }
@@ -124,7 +124,7 @@ pub fn Operation.perform(self, left: Float, right: Float) -> Outcome {
   is_negative = @special_sign(left, right)
   if @has_no_answer(left, right) { return :by_rule(format.nan()) }
   if self == :divide and right.is_infinite() {
-    return :rounded(rounding.round(Ratio.whole(0), format, is_zero_negative: is_negative))
+    return :rounded(round(Ratio.whole(0), format, is_zero_negative: is_negative))
   }
 
   if left.is_infinite() or right.is_infinite() or @divides_by_zero(right) {
@@ -133,7 +133,7 @@ pub fn Operation.perform(self, left: Float, right: Float) -> Outcome {
 
   exact = @exactly(left.value(), right.value()) else panic("the divisor isn't zero")
   proof signs_multiply(self, left.value(), right.value(), exact)
-  :rounded(rounding.round(exact, format, is_zero_negative: is_negative))
+  :rounded(round(exact, format, is_zero_negative: is_negative))
 }
 
 proof fn signs_multiply(operation: Operation, left: Ratio, right: Ratio, exact: Ratio) {

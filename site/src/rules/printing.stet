@@ -4,7 +4,7 @@ import ./calculation { Calculation }
 import ./float { Float }
 import ./mark
 import ./notation
-import ./rounding { Rounding }
+import ./rounding { Rounding, round }
 import ./shortest { Figures }
 import ./typed
 import ./verdict
@@ -27,8 +27,8 @@ pub fn text(answer: Float) -> Text {
   // It can be typed back, and with the same bits it's then stored as exactly the answer.
   claim typed.parse(result).has_minus == answer.is_negative
   claim if typed.parse(result) returns entry {
-    if rounding.round(entry.value, answer.format, is_zero_negative: entry.has_minus) returns made {
-      made.stored == answer
+    if round(entry.value, answer.format, is_zero_negative: entry.has_minus) returns rounding {
+      rounding.stored == answer
     }
   }
 
@@ -88,9 +88,9 @@ pub fn hides_error(done: Calculation) -> Bool {
       and shortest.for_answer(done.answer()).value().is_worth(wanted.top(), wanted.bottom()))
 
   // The page never says this beside the verdict that a program would find the two unequal.
-  claim every made: Rounding {
-    if result and done.true_answer == made.exact and made.is_correct(done.answer().format) {
-      made.stored == done.answer()
+  claim every rounding: Rounding {
+    if result and done.true_answer == rounding.exact and rounding.is_correct(done.answer().format) {
+      rounding.stored == done.answer()
     }
   }
 

@@ -138,19 +138,19 @@ pub spec fn is_in_stretch(top: Int, bottom: Int, float: Float) -> Bool {
 }
 
 // So whether a number is stored as a given one can be told without rounding it.
-pub proof fn stored_just_in_stretch(made: Rounding, float: Float) {
-  require float.is_finite(), not float.is_zero(), made.is_correct(float.format)
-  claim (made.stored == float)
-    == ((made.exact.top() < 0) == float.is_negative
-      and is_in_stretch(made.reach(), made.exact.bottom(), float))
+pub proof fn stored_just_in_stretch(rounding: Rounding, float: Float) {
+  require float.is_finite(), not float.is_zero(), rounding.is_correct(float.format)
+  claim (rounding.stored == float)
+    == ((rounding.exact.top() < 0) == float.is_negative
+      and is_in_stretch(rounding.reach(), rounding.exact.bottom(), float))
 
   chosen_just_in_stretch(
-    made.inner,
-    made.place,
-    made.stored,
+    rounding.inner,
+    rounding.place,
+    rounding.stored,
     float,
-    made.reach(),
-    made.exact.bottom(),
+    rounding.reach(),
+    rounding.exact.bottom(),
   )
 }
 

@@ -2,7 +2,7 @@
 import ./float { Float, Format }
 import ./operation { Operation, Outcome }
 import ./ratio { Ratio }
-import ./rounding { Rounding }
+import ./rounding { Rounding, round }
 import ./typed { Typed }
 
 part proofs/run
@@ -47,8 +47,8 @@ pub fn Run.new(
   claim if first.value.top() == 0 { result.first.stored == format.zero(first.has_minus) }
   claim if second.value.top() == 0 { result.second.stored == format.zero(second.has_minus) }
 
-  left = rounding.round(first.value, format, is_zero_negative: first.has_minus)
-  right = rounding.round(second.value, format, is_zero_negative: second.has_minus)
+  left = round(first.value, format, is_zero_negative: first.has_minus)
+  right = round(second.value, format, is_zero_negative: second.has_minus)
   var outcomes = List<Outcome>()
   for taken in 0..times {
     invariant outcomes.size == taken and are_steps(outcomes, left.stored, operation, right.stored)
@@ -73,8 +73,8 @@ spec fn is_redone(again: Rounding, before: Rounding, format: Format) -> Bool {
     and again.stored.is_negative == before.stored.is_negative
 }
 
-fn as_typed(step: Rounding) -> Typed {
-  Typed { value: step.exact, has_minus: step.stored.is_negative }
+fn as_typed(rounding: Rounding) -> Typed {
+  Typed { value: rounding.exact, has_minus: rounding.stored.is_negative }
 }
 
 pub fn Run.times(self) -> Times { @outcomes.size }
@@ -130,38 +130,44 @@ pub fn Run.is_stuck(self, step: Int) -> Bool {
   require @has_step(step)
   spec start = @start(step).value()
   claim result
-    == (@outcome(step) is :rounded(made)
-      and not made.exact.is_worth(start.top(), start.bottom())
-      and made.stored == @start(step))
+    == (@outcome(step) is :rounded(rounding)
+      and not rounding.exact.is_worth(start.top(), start.bottom())
+      and rounding.stored == @start(step))
 
   proof step_is_placed(self, step)
-  @outcome(step) is :rounded(made) and made.place != :on_inner and made.stored == @start(step)
+  @outcome(step) is :rounded(rounding)
+    and rounding.place != :on_inner
+    and rounding.stored == @start(step)
 }
 
 // Whether both inputs, and every result as far as this step, were stored without rounding.
 pub fn Run.all_fit(self, last: Int) -> Bool {
   require @has_step(last)
   claim result
-    == (is_unrounded(@first)
-      and is_unrounded(@second)
-      and every step in 1..=last { @outcome(step) is :rounded(made) and is_unrounded(made) })
+    == (is_unrounded(@first) and is_unrounded(@second) and every step in 1..=last {
+      @outcome(step) is :rounded(rounding) and is_unrounded(rounding)
+    })
 
   proof place_tells_if_rounded(@first)
   proof place_tells_if_rounded(@second)
   prove every step in 1..=last {
-    if @outcome(step) is :rounded(made) { (made.place == :on_inner) == is_unrounded(made) }
+    if @outcome(step) is :rounded(rounding) {
+      (rounding.place == :on_inner) == is_unrounded(rounding)
+    }
   } by {
     step_is_placed(self, step)
   }
 
   @first.place == :on_inner
     and @second.place == :on_inner
-    and @outcomes[..last].all(outcome => outcome is :rounded(made) and made.place == :on_inner)
+    and @outcomes[..last].all(
+      outcome => outcome is :rounded(rounding) and rounding.place == :on_inner
+    )
 }
 
-spec fn is_unrounded(made: Rounding) -> Bool {
-  stored = made.stored.value()
-  made.stored.is_finite() and made.exact.is_worth(stored.top(), stored.bottom())
+spec fn is_unrounded(rounding: Rounding) -> Bool {
+  stored = rounding.stored.value()
+  rounding.stored.is_finite() and rounding.exact.is_worth(stored.top(), stored.bottom())
 }
 
 // A step's outcome never depends on how many steps follow it.

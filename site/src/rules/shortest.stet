@@ -3,7 +3,7 @@ import big
 import ./float { Float }
 import ./ratio { Ratio }
 import ./rough
-import ./rounding { Rounding }
+import ./rounding { Rounding, is_in_stretch, round, sizes_grow, stored_just_in_stretch }
 
 part proofs/shortest
 
@@ -39,23 +39,23 @@ spec fn Figures.miss(self, answer: Float) -> Int {
 }
 
 pub spec fn Figures.is_stored_as(self, answer: Float) -> Bool {
-  @is_negative == answer.is_negative and rounding.is_in_stretch(@reach(answer), @bottom(), answer)
+  @is_negative == answer.is_negative and is_in_stretch(@reach(answer), @bottom(), answer)
 }
 
 // That's just when rounding gives those bits.
-pub proof fn rounding_agrees(figures: Figures, made: Rounding, answer: Float) {
-  require answer.is_finite(), not answer.is_zero(), made.is_correct(answer.format)
-  require made.exact.is_worth(figures.top(), figures.bottom())
-  claim (made.stored == answer) == figures.is_stored_as(answer)
+pub proof fn rounding_agrees(figures: Figures, rounding: Rounding, answer: Float) {
+  require answer.is_finite(), not answer.is_zero(), rounding.is_correct(answer.format)
+  require rounding.exact.is_worth(figures.top(), figures.bottom())
+  claim (rounding.stored == answer) == figures.is_stored_as(answer)
 
-  rounding.stored_just_in_stretch(made, answer)
-  prove (made.exact.top() < 0) == figures.is_negative
-  prove made.exact.top().abs() * figures.bottom()
-    == figures.digits * up(figures.tens) * made.exact.bottom()
-  prove made.reach() * figures.bottom() == figures.reach(answer) * made.exact.bottom()
+  stored_just_in_stretch(rounding, answer)
+  prove (rounding.exact.top() < 0) == figures.is_negative
+  prove rounding.exact.top().abs() * figures.bottom()
+    == figures.digits * up(figures.tens) * rounding.exact.bottom()
+  prove rounding.reach() * figures.bottom() == figures.reach(answer) * rounding.exact.bottom()
   stretch_follows_value(
-    made.reach(),
-    made.exact.bottom(),
+    rounding.reach(),
+    rounding.exact.bottom(),
     figures.reach(answer),
     figures.bottom(),
     answer,
@@ -132,7 +132,7 @@ fn reads_back(figures: Figures, answer: Float) -> Bool {
   proved require answer.is_finite() and not answer.is_zero()
   claim result == figures.is_stored_as(answer)
 
-  made = rounding.round(figures.value(), answer.format)
-  proof rounding_agrees(figures, made, answer)
-  made.stored == answer
+  rounding = round(figures.value(), answer.format)
+  proof rounding_agrees(figures, rounding, answer)
+  rounding.stored == answer
 }

@@ -13,15 +13,15 @@ table reason(place: Place, is_inner_even: Bool) -> Str {
   :halfway        | false => "That's a tie, so round up to the even neighbor, whose last bit is 0."
 }
 
-pub view Decide(step: Rounding, leftover: Ratio) {
-  is_exact = step.place == :on_inner
+pub view Decide(rounding: Rounding, leftover: Ratio) {
+  is_exact = rounding.place == :on_inner
 
   <p id="decision">
     if not is_exact {
       "The doubling left " <Exact number={leftover} has_hint={true}/>
       " over, which is how far the number lies from one storable neighbor to the next. "
     }
-    <strong>{reason(step.place, step.inner.is_even())}</strong>
+    <strong>{reason(rounding.place, rounding.inner.is_even())}</strong>
   </p>
   if not is_exact {
     <div id="gauge" aria-hidden="true">
@@ -29,8 +29,8 @@ pub view Decide(step: Rounding, leftover: Ratio) {
       <span class="needle" style.left="{(100.0 * leftover.to_float()).round_to(1)}%"></span>
     </div>
     <div id="candidates">
-      <Candidate title="Down" float={step.inner} stored={step.stored}/>
-      <Candidate title="Up" float={step.outer()} stored={step.stored}/>
+      <Candidate title="Down" float={rounding.inner} stored={rounding.stored}/>
+      <Candidate title="Up" float={rounding.outer()} stored={rounding.stored}/>
     </div>
   }
 }

@@ -6,10 +6,10 @@ import ./numbers { Exact }
 
 const doublings_shown_at_first = 16
 
-pub view FindScale(step: Rounding, working: Working) {
+pub view FindScale(rounding: Rounding, working: Working) {
   <p>
-    if step.exact.is_negative() { "The minus sign gets a bit of its own, so set it aside. " }
-    {instruction(working.exponent, is_too_small: step.inner.leading_digit() == 0)}
+    if rounding.exact.is_negative() { "The minus sign gets a bit of its own, so set it aside. " }
+    {instruction(working.exponent, is_too_small: rounding.inner.leading_digit() == 0)}
   </p>
   <p id="chain">
     for i, link in working.chain key i {
@@ -45,7 +45,7 @@ fn instruction(exponent: Int, is_too_small: Bool = false) -> Text {
   }
 }
 
-pub view FindDigits(step: Rounding, working: Working) {
+pub view FindDigits(rounding: Rounding, working: Working) {
   var shows_all = false
   live cycle = working.cycle()
   count = working.steps.size
@@ -77,7 +77,7 @@ pub view FindDigits(step: Rounding, working: Working) {
       }
     </button>
   }
-  <p id="ending">{ending(working, step.inner.format.precision_bits)}</p>
+  <p id="ending">{ending(working, rounding.inner.format.precision_bits)}</p>
 }
 
 fn ending(working: Working, precision: Int) -> Text {

@@ -33,8 +33,8 @@ pub view Ledger(done: Calculation) {
         <Stored float={done.second.stored}/>
         if done.outcome is :rounded(_) { " =" }
       </div>
-      if done.outcome is :rounded(step) {
-        <Exact number={step.exact} has_hint_if_fraction={true}/>
+      if done.outcome is :rounded(rounding) {
+        <Exact number={rounding.exact} has_hint_if_fraction={true}/>
       } else {
         "There is none"
       }

@@ -18,15 +18,15 @@ const extra_ticks = [0, 2, 6, 14, 30, 62]
 // A number with more characters than this is shortened in a caption.
 const longest_in_caption = 16
 
-pub view Neighbors(wanted: Ratio, step: Rounding, result_name: Str) {
+pub view Neighbors(wanted: Ratio, rounding: Rounding, result_name: Str) {
   var steps_out = 0
-  live format = step.stored.format
-  live lines = zoom_levels(number_line.close_up(step.exact, wanted, @format), @format)
+  live format = rounding.stored.format
+  live lines = zoom_levels(number_line.close_up(rounding.exact, wanted, @format), @format)
 
   // Choosing fewer bits can leave fewer levels than the steps that were taken.
   live level = min(@steps_out, @lines.size - 1)
   live line = @lines[@level]
-  live overview = number_line.around([wanted, step.exact], @format)
+  live overview = number_line.around([wanted, rounding.exact], @format)
 
   // The buttons send 2 to zoom in, a half to zoom out, and 0 to show everything.
   fn zoom(factor: F64) {
@@ -46,10 +46,10 @@ pub view Neighbors(wanted: Ratio, step: Rounding, result_name: Str) {
     title="around the computer's answer"
     line={@line}
     wanted={wanted}
-    step={step}
+    rounding={rounding}
     result_name={result_name}
   >
-    if step.is_tie() {
+    if rounding.is_tie() {
       <p id="tie">
         "The exact {result_name} is a tie, just halfway between two storable numbers, "
         "so the computer's answer is the even one of the two, whose last bit is 0."
@@ -70,7 +70,7 @@ pub view Neighbors(wanted: Ratio, step: Rounding, result_name: Str) {
       title="as far as the true answer"
       line={@overview}
       wanted={wanted}
-      step={step}
+      rounding={rounding}
       result_name={result_name}
     />
   }
@@ -86,7 +86,7 @@ view Figure(
   title: Str,
   line: Line,
   wanted: Ratio,
-  step: Rounding,
+  rounding: Rounding,
   result_name: Str,
   children: view(),
   ...figure,
@@ -95,12 +95,14 @@ view Figure(
     <Plot
       line={line}
       wanted={wanted}
-      step={step}
+      rounding={rounding}
       result_name={result_name}
       aria-label="A number line {title}"
     />
-    <div class="caption"><p><Caption line={line} format={step.stored.format}/></p> children()</div>
-    <Key line={line} answer={step.stored} label="Storable numbers {title}"/>
+    <div class="caption">
+      <p><Caption line={line} format={rounding.stored.format}/></p> children()
+    </div>
+    <Key line={line} answer={rounding.stored} label="Storable numbers {title}"/>
   </figure>
 }
 

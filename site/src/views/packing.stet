@@ -19,12 +19,12 @@ pub view Packed(float: Float) {
   </div>
 }
 
-pub view Worth(step: Rounding) {
+pub view Worth(rounding: Rounding) {
   <dl id="worth">
     <dt>"Stored value"</dt>
-    <dd><Stored float={step.stored} has_hint={true}/></dd>
+    <dd><Stored float={rounding.stored} has_hint={true}/></dd>
     <dt>"Rounding error"</dt>
-    <dd><Amount error={errors.of_rounding(step)}/></dd>
+    <dd><Amount error={errors.of_rounding(rounding)}/></dd>
   </dl>
 }
 

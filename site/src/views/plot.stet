@@ -10,10 +10,10 @@ import ./numbers
 const longest_tick_value = 14
 const room_for_tick_value = 13.0
 
-pub view Plot(line: Line, wanted: Ratio, step: Rounding, result_name: Str, ...div) {
-  (true_at, exact_at) = (line.spot(wanted), line.spot(step.exact))
-  stored_at = line.stored_spot(step.stored)
-  (from, to) = line.catchment(step.stored)
+pub view Plot(line: Line, wanted: Ratio, rounding: Rounding, result_name: Str, ...div) {
+  (true_at, exact_at) = (line.spot(wanted), line.spot(rounding.exact))
+  stored_at = line.stored_spot(rounding.stored)
+  (from, to) = line.catchment(rounding.stored)
 
   <div class="plot" role="img" ...>
     <div
@@ -21,26 +21,26 @@ pub view Plot(line: Line, wanted: Ratio, step: Rounding, result_name: Str, ...di
       style.left="{from.round_to(2)}%"
       style.width="{(to - from).round_to(2)}%"
     ></div>
-    <Axis line={line} answer={step.stored}/>
+    <Axis line={line} answer={rounding.stored}/>
     <Pin spot={true_at} name="true answer" class="true"/>
     <Pin spot={exact_at} name="exact {result_name}" class="unrounded"/>
     <Pin
       spot={stored_at}
-      name={if step.overflowed() { "infinity" } else { "computer's answer" }}
+      name={if rounding.overflowed() { "infinity" } else { "computer's answer" }}
       class="stored"
     />
     <Arrow
       from={true_at}
       to={exact_at}
       name="input error"
-      is_zero={wanted.equals(step.exact)}
+      is_zero={wanted.equals(rounding.exact)}
       class="input-error"
     />
     <Arrow
       from={exact_at}
       to={stored_at}
       name="operation's error"
-      is_zero={step.place == :on_inner}
+      is_zero={rounding.place == :on_inner}
       class="operation-error"
     />
   </div>

@@ -25,8 +25,8 @@ pub view Storing(done: Calculation, edit stage: Stage) {
     </tabs.Tabs>
     <tabs.Panel id="stages">
       <ol id="steps">
-        if done.rounding_at(@stage) is some(step) {
-          <Steps step={step}/>
+        if done.rounding_at(@stage) is some(rounding) {
+          <Steps rounding={rounding}/>
         } else {
           <Step title="Store a special pattern">
             <p>"There's no exact {done.operation.result_name} to round."</p>
@@ -38,15 +38,17 @@ pub view Storing(done: Calculation, edit stage: Stage) {
   </section>
 }
 
-view Steps(step: Rounding) {
-  live found = doubling.work(step)
+view Steps(rounding: Rounding) {
+  live found = doubling.work(rounding)
 
   if @found is some(working) {
-    <Step title="Find the scale"><FindScale step={step} working={working}/></Step>
-    <Step title="Double to get the digits"><FindDigits step={step} working={working}/></Step>
-    <Step title="Round"><Decide step={step} leftover={working.leftover}/></Step>
-  } else if step.overflowed() {
-    largest = rough.power(2, step.stored.format.max_exponent())
+    <Step title="Find the scale"><FindScale rounding={rounding} working={working}/></Step>
+    <Step title="Double to get the digits">
+      <FindDigits rounding={rounding} working={working}/>
+    </Step>
+    <Step title="Round"><Decide rounding={rounding} leftover={working.leftover}/></Step>
+  } else if rounding.overflowed() {
+    largest = rough.power(2, rounding.stored.format.max_exponent())
     <Step title="Run out of scale">
       <p>
         "The largest scale that these bits have is {largest}. This number needs more, so it overflows."
@@ -54,15 +56,15 @@ view Steps(step: Rounding) {
     </Step>
   }
   <Step title="Store the bits">
-    if step.stored.is_finite() and step.stored.leading_digit() == 1 {
+    if rounding.stored.is_finite() and rounding.stored.leading_digit() == 1 {
       <p>
         "The digit before the point is 1, so it isn't stored. "
-        "The scale's power has {step.stored.format.max_exponent()} added to it, "
+        "The scale's power has {rounding.stored.format.max_exponent()} added to it, "
         "so that it needs no minus sign."
       </p>
     }
-    <Packed float={step.stored}/>
-    <Worth step={step}/>
+    <Packed float={rounding.stored}/>
+    <Worth rounding={rounding}/>
   </Step>
 }
 

@@ -65,21 +65,21 @@ proof fn sizes_in_gaps(inner: Float) {
 }
 
 // Moving the scaled number's point past all of the precision counts it in gaps too.
-proof fn scaled_in_gaps(step: Rounding, scaled: Ratio) {
-  spec format = step.inner.format
-  spec exponent = step.inner.exponent()
+proof fn scaled_in_gaps(rounding: Rounding, scaled: Ratio) {
+  spec format = rounding.inner.format
+  spec exponent = rounding.inner.exponent()
 
-  require is_shifted(scaled, step.exact.abs(), -exponent)
+  require is_shifted(scaled, rounding.exact.abs(), -exponent)
 
   claim scaled.top() * big.power(2, format.precision_bits)
-      * (gap_after(step.inner) * step.exact.bottom())
-    == step.reach() * scaled.bottom()
+      * (gap_after(rounding.inner) * rounding.exact.bottom())
+    == rounding.reach() * scaled.bottom()
 
-  spec gap_twos = max(step.inner.scale, 1) - 1
+  spec gap_twos = max(rounding.inner.scale, 1) - 1
 
   // Both sides count the doublings from one unit up to 2 to the exponent.
   prove format.precision_bits + gap_twos == format.unit_halvings() + exponent
-  prove step.reach() == step.exact.abs().top() * big.power(2, format.unit_halvings())
+  prove rounding.reach() == rounding.exact.abs().top() * big.power(2, format.unit_halvings())
   big.exponents_add(2, format.precision_bits, gap_twos)
   big.exponents_add(2, format.unit_halvings(), max(exponent, 0))
   big.exponents_add(2, format.precision_bits + gap_twos, max(-exponent, 0))
@@ -87,13 +87,13 @@ proof fn scaled_in_gaps(step: Rounding, scaled: Ratio) {
   spec per_scale = big.power(2, format.precision_bits)
   spec up = big.power(2, max(-exponent, 0))
   spec down = big.power(2, max(exponent, 0))
-  prove per_scale * gap_after(step.inner) * up == big.power(2, format.unit_halvings()) * down
+  prove per_scale * gap_after(rounding.inner) * up == big.power(2, format.unit_halvings()) * down
   worth_the_same(
     scaled,
-    step.exact.abs().top() * up,
-    step.exact.bottom() * down,
-    step.reach(),
-    per_scale * gap_after(step.inner) * step.exact.bottom(),
+    rounding.exact.abs().top() * up,
+    rounding.exact.bottom() * down,
+    rounding.reach(),
+    per_scale * gap_after(rounding.inner) * rounding.exact.bottom(),
   )
 }
 
@@ -105,44 +105,45 @@ proof fn same_side(a: Int, b: Int, c: Int, d: Int, halves: Int) {
 }
 
 // This is `is_placed`, measured in gaps.
-proof fn placed_in_gaps(step: Rounding, scaled: Ratio) {
-  spec top = scaled.top() * big.power(2, step.inner.format.precision_bits)
-  spec over = top - in_gaps(step.inner) * scaled.bottom()
-  spec gap = gap_after(step.inner) * step.exact.bottom()
+proof fn placed_in_gaps(rounding: Rounding, scaled: Ratio) {
+  spec top = scaled.top() * big.power(2, rounding.inner.format.precision_bits)
+  spec over = top - in_gaps(rounding.inner) * scaled.bottom()
+  spec gap = gap_after(rounding.inner) * rounding.exact.bottom()
 
-  require is_shifted(scaled, step.exact.abs(), -step.inner.exponent())
+  require is_shifted(scaled, rounding.exact.abs(), -rounding.inner.exponent())
 
-  claim over >= 0 and (over == 0) == (step.place == :on_inner)
-  claim (2 * over == scaled.bottom()) == (step.place == :halfway)
-  claim (2 * over > scaled.bottom()) == (step.place == :past_halfway)
-  claim (over < scaled.bottom()) == (step.reach() < step.inner.next().size() * step.exact.bottom())
+  claim over >= 0 and (over == 0) == (rounding.place == :on_inner)
+  claim (2 * over == scaled.bottom()) == (rounding.place == :halfway)
+  claim (2 * over > scaled.bottom()) == (rounding.place == :past_halfway)
+  claim (over < scaled.bottom())
+    == (rounding.reach() < rounding.inner.next().size() * rounding.exact.bottom())
 
-  sizes_in_gaps(step.inner)
-  scaled_in_gaps(step, scaled)
-  prove is_placed(step.reach(), step.exact.bottom(), step.inner, step.place)
-  same_side(top, scaled.bottom(), step.reach(), gap, 2 * in_gaps(step.inner))
-  same_side(top, scaled.bottom(), step.reach(), gap, 2 * in_gaps(step.inner) + 1)
-  same_side(top, scaled.bottom(), step.reach(), gap, 2 * in_gaps(step.inner) + 2)
+  sizes_in_gaps(rounding.inner)
+  scaled_in_gaps(rounding, scaled)
+  prove is_placed(rounding.reach(), rounding.exact.bottom(), rounding.inner, rounding.place)
+  same_side(top, scaled.bottom(), rounding.reach(), gap, 2 * in_gaps(rounding.inner))
+  same_side(top, scaled.bottom(), rounding.reach(), gap, 2 * in_gaps(rounding.inner) + 1)
+  same_side(top, scaled.bottom(), rounding.reach(), gap, 2 * in_gaps(rounding.inner) + 2)
 }
 
-proof fn when_it_can_be_scaled(step: Rounding, scaled: Ratio) {
-  spec infinity = step.inner.format.infinity()
+proof fn when_it_can_be_scaled(rounding: Rounding, scaled: Ratio) {
+  spec infinity = rounding.inner.format.infinity()
 
-  require is_shifted(scaled, step.exact.abs(), -step.inner.exponent())
+  require is_shifted(scaled, rounding.exact.abs(), -rounding.inner.exponent())
 
-  claim scaled.top() >= 0 and (scaled.top() == 0) == (step.reach() == 0)
+  claim scaled.top() >= 0 and (scaled.top() == 0) == (rounding.reach() == 0)
   claim (scaled.top() < 2 * scaled.bottom())
-    == (step.reach() < infinity.size() * step.exact.bottom())
+    == (rounding.reach() < infinity.size() * rounding.exact.bottom())
 
-  sizes_in_gaps(step.inner)
-  scaled_in_gaps(step, scaled)
-  placed_in_gaps(step, scaled)
-  if step.inner.next().is_finite() {
-    rounding.sizes_grow(step.inner.next(), infinity)
-    prove step.reach() < step.inner.next().size() * step.exact.bottom()
-    prove step.reach() < infinity.size() * step.exact.bottom()
+  sizes_in_gaps(rounding.inner)
+  scaled_in_gaps(rounding, scaled)
+  placed_in_gaps(rounding, scaled)
+  if rounding.inner.next().is_finite() {
+    sizes_grow(rounding.inner.next(), infinity)
+    prove rounding.reach() < rounding.inner.next().size() * rounding.exact.bottom()
+    prove rounding.reach() < infinity.size() * rounding.exact.bottom()
   } else {
-    prove step.inner.next().size() == infinity.size()
+    prove rounding.inner.next().size() == infinity.size()
   }
 }
 
@@ -153,27 +154,27 @@ proof fn one_quotient(divisor: Int, a: Int, a_rest: Int, b: Int, b_rest: Int) {
 }
 
 proof fn doubling_agrees(
-  step: Rounding,
+  rounding: Rounding,
   scaled: Ratio,
   leading_digit: Int,
   start: Ratio,
   digits: Int,
   leftover: Ratio,
 ) {
-  spec inner = step.inner
+  spec inner = rounding.inner
 
-  require is_shifted(scaled, step.exact.abs(), -inner.exponent())
+  require is_shifted(scaled, rounding.exact.abs(), -inner.exponent())
   require splits_into(scaled, leading_digit, start)
   require expands_to(start, inner.format.precision_bits, digits, leftover)
 
   claim leading_digit == inner.leading_digit() and digits == inner.fraction
-  claim is_share_of_gap(leftover, step) and place_of(leftover) == step.place
+  claim is_share_of_gap(leftover, rounding) and place_of(leftover) == rounding.place
 
   spec per_scale = big.power(2, inner.format.precision_bits)
   spec over = scaled.top() * per_scale - in_gaps(inner) * scaled.bottom()
   prove 0 <= digits < per_scale
   sizes_in_gaps(inner)
-  placed_in_gaps(step, scaled)
+  placed_in_gaps(rounding, scaled)
   one_quotient(
     scaled.bottom(),
     leading_digit * per_scale + digits,
@@ -182,5 +183,5 @@ proof fn doubling_agrees(
     over,
   )
   one_quotient(per_scale, leading_digit, digits, inner.leading_digit(), inner.fraction)
-  scaled_in_gaps(step, scaled)
+  scaled_in_gaps(rounding, scaled)
 }

@@ -7,8 +7,8 @@ proof fn ranks_follow_values(a: Float, b: Float) {
   }
 
   if a.format == b.format {
-    rounding.sizes_grow(a, b)
-    rounding.sizes_grow(b, a)
+    sizes_grow(a, b)
+    sizes_grow(b, a)
   }
 }
 

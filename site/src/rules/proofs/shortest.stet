@@ -70,8 +70,7 @@ proof fn stretch_follows_value(
   answer: Float,
 ) {
   require bottom > 0, other_bottom > 0, top * other_bottom == other_top * bottom, answer.is_finite()
-  claim rounding.is_in_stretch(top, bottom, answer)
-    == rounding.is_in_stretch(other_top, other_bottom, answer)
+  claim is_in_stretch(top, bottom, answer) == is_in_stretch(other_top, other_bottom, answer)
 
   stretch_keeps_order(top, bottom, other_top, other_bottom, answer)
   stretch_keeps_order(other_top, other_bottom, top, bottom, answer)
@@ -89,10 +88,10 @@ proof fn reaches_further(size: Int, one: Int, tens: Int, more: Int) {
 }
 
 proof fn quotient_has_count(digits: Int, tens: Int, count: Int, answer: Float) {
-  spec step = one_in_units(answer) * up(tens)
+  spec spacing = one_in_units(answer) * up(tens)
 
   require 1 <= count <= most_digits, starts_at(answer, tens + count - 1)
-  require digits * step <= answer.size() * down(tens) < (digits + 1) * step
+  require digits * spacing <= answer.size() * down(tens) < (digits + 1) * spacing
 
   claim big.power(10, count - 1) <= digits < big.power(10, count)
   claim digits < 100_000_000_000_000_000
@@ -158,7 +157,7 @@ proof fn nearer_is_stored(near: Figures, far: Figures, answer: Float) {
   claim far.miss(answer) * near.bottom()
     == near.miss(answer) * far.bottom() + excess(far, near, answer).abs()
 
-  rounding.sizes_grow(answer, answer.next())
+  sizes_grow(answer, answer.next())
   if excess(far, near, answer) <= 0 and near.reach(answer) <= answer.size() * near.bottom() {
     stretch_keeps_order(far.reach(answer), far.bottom(), near.reach(answer), near.bottom(), answer)
     order_follows_value(
@@ -255,9 +254,9 @@ proof fn most_digits_are_enough(
   claim nearer.is_stored_as(answer)
 
   gaps_are_wide(answer)
-  spec step = up(inner.tens) * one_in_units(answer)
-  prove inner.reach(answer) >= 10_000_000_000_000_000 * step
-  prove 2 * nearer.miss(answer) <= step
+  spec spacing = up(inner.tens) * one_in_units(answer)
+  prove inner.reach(answer) >= 10_000_000_000_000_000 * spacing
+  prove 2 * nearer.miss(answer) <= spacing
 }
 
 proof fn two_are_enough(
@@ -361,12 +360,13 @@ proof fn first_found_is_shortest(found: Figures, trimmed: Figures, count: Int, a
 // Any way of writing the same number is stored as the answer too.
 pub proof fn rounding_gives(figures: Figures, answer: Float) {
   require figures.is_stored_as(answer)
-  claim every made: Rounding {
-    if made.is_correct(answer.format) and made.exact.is_worth(figures.top(), figures.bottom()) {
-      made.stored == answer
+  claim every rounding: Rounding {
+    if rounding.is_correct(answer.format)
+        and rounding.exact.is_worth(figures.top(), figures.bottom()) {
+      rounding.stored == answer
     }
   } by {
-    rounding_agrees(figures, made, answer)
+    rounding_agrees(figures, rounding, answer)
   }
 }
 
@@ -384,7 +384,7 @@ proof fn stretch_is_bounded(answer: Float) {
   claim halvings <= 1074 and answer.next().size() <= big.power(2, 1024) * one_in_units(answer)
 
   spec format = answer.format
-  rounding.sizes_grow(answer.next(), format.infinity())
+  sizes_grow(answer.next(), format.infinity())
   big.power_of_two_is_shift(format.precision_bits)
   big.exponents_add(2, format.precision_bits, format.special_scale() - 1)
   big.power_of_two_is_monotonic(format.precision_bits + format.special_scale() - 1, 1024 + halvings)
@@ -397,8 +397,8 @@ pub proof fn tens_are_few(figures: Figures, answer: Float) {
   claim -500 <= figures.tens <= 500
 
   stretch_is_bounded(answer)
-  rounding.sizes_grow(answer, answer.next())
-  rounding.sizes_grow(answer.previous(), answer)
+  sizes_grow(answer, answer.next())
+  sizes_grow(answer.previous(), answer)
   spec halvings = answer.format.unit_halvings()
   if figures.tens > 500 {
     big.power_of_two_is_monotonic(1024, 3 * figures.tens)
