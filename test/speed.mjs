@@ -28,10 +28,10 @@ const runs = [
 ];
 
 try {
-  for (const [name, address, step, points, mostSeconds] of runs) {
+  for (const [name, address, action, points, mostSeconds] of runs) {
     const tab = await openTab(address);
     await tab.call("Performance.enable", { timeDomain: "threadTicks" });
-    await tab.run(...step);
+    await tab.run(...action);
     await tab.waitFor("#step-list mark");
     await tab.run(() => new Promise((done) => requestAnimationFrame(() => setTimeout(done))));
     const { metrics } = await tab.call("Performance.getMetrics");

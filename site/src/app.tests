@@ -17,7 +17,7 @@ test "nothing is cut off or spills sideways on a phone, however long the numbers
   tab.resize(360, 740)
   for query in ["a=0.1", "a=1e-300&op=divide&b=0.7&scale=11&precision=52", "a=-200&b=-200"] {
     tab.visit("/?{query}")
-    for part in ["html", "#close-up", "#close-up .figures", "#sizes .figures", "#steps"] {
+    for part in ["html", "#close-up", "#close-up .figures", "#sizes .figures", "#explanation"] {
       expect not tab.overflows_horizontally(css(part))
     }
   }

@@ -85,7 +85,7 @@ export async function openTab(address, features = []) {
   const loaded = hear("Page.loadEventFired");
   await tab.call("Page.navigate", { url: `http://127.0.0.1:${server.address().port}${address}` });
   await loaded;
-  await tab.waitFor("#steps");
+  await tab.waitFor("#explanation");
   return tab;
 }
 

@@ -13,7 +13,7 @@ pub type Calculation {
   pub readonly first: Rounding,
   pub readonly operation: Operation,
   pub readonly second: Rounding,
-  pub readonly step_number: Int,
+  pub readonly step: Int,
   pub readonly start: Float,
   pub readonly true_answer: Ratio?,
   pub readonly outcome: Outcome,
@@ -25,7 +25,7 @@ pub type Calculation {
 pub fn at_step(run: Run, step: Int) -> Calculation {
   require run.has_step(step)
   claim result.first == run.first and result.second == run.second
-  claim result.operation == run.operation and result.step_number == step
+  claim result.operation == run.operation and result.step == step
   claim result.start == if step == 1 { run.first.stored } else { run.answer(step - 1) }
   claim result.true_answer == run.operation.repeated(run.first.exact, run.second.exact, step)
   claim result.outcome == run.operation.perform(result.start, run.second.stored)
@@ -35,7 +35,7 @@ pub fn at_step(run: Run, step: Int) -> Calculation {
     first: run.first,
     operation: run.operation,
     second: run.second,
-    step_number: step,
+    step,
     start: run.start(step),
     true_answer: run.true_answer(step),
     outcome: run.outcome(step),

@@ -6,24 +6,24 @@ import ./rounding { Place, Rounding, is_placed, sizes_grow }
 
 part proofs/doubling
 
-// Reaching the scale can take a thousand steps, so a long chain keeps only this many at each end.
+// Reaching the scale can take a thousand links, so a long chain keeps only this many at each end.
 const links_at_each_end = 3
 
 // A number on the way to the scale, or a count of the ones that are left out.
 pub type Link = number(Ratio) | skipped(Int)
 
-pub data Step { key position: Int, before: Ratio, doubled: Ratio, digit: Int }
+pub data Doubling { key position: Int, before: Ratio, doubled: Ratio, digit: Int }
 
 // The doubling at `again` starts from the same number as the one at `first`, so the digits repeat.
 pub data Cycle { first: Int, again: Int }
 
-// The number's size is `scaled` times 2 to the `exponent`. The steps end when the precision is
+// The number's size is `scaled` times 2 to the `exponent`. The doublings end when the precision is
 // full, or sooner if nothing is left over.
 pub data Working {
   exponent: Int,
   chain: List<Link>,
   scaled: Ratio,
-  steps: List<Step>,
+  doublings: List<Doubling>,
   leftover: Ratio,
 }
 
@@ -58,28 +58,28 @@ spec fn splits_into(number: Ratio, digit: Int, rest: Ratio) -> Bool {
     and number.top() == digit * rest.bottom() + rest.top()
 }
 
-// What's after the point once this many of the steps have been taken.
-spec fn rest_after(count: Int, steps: [Step], leftover: Ratio) -> Ratio {
-  if 0 <= count < steps.size { steps[count].before } else { leftover }
+// What's after the point once this many of the doublings have been done.
+spec fn rest_after(count: Int, doublings: [Doubling], leftover: Ratio) -> Ratio {
+  if 0 <= count < doublings.size { doublings[count].before } else { leftover }
 }
 
-// Each step doubles what the last one left, and takes off the digit that lands before the point.
-spec fn are_doublings(steps: [Step], leftover: Ratio) -> Bool {
-  every i, step in steps {
-    step.position == i + 1
-      and step.doubled.is_worth(2 * step.before.top(), step.before.bottom())
-      and splits_into(step.doubled, step.digit, rest_after(i + 1, steps, leftover))
+// Each one doubles what the last one left, and takes off the digit that lands before the point.
+spec fn are_doublings(doublings: [Doubling], leftover: Ratio) -> Bool {
+  every i, doubling in doublings {
+    doubling.position == i + 1
+      and doubling.doubled.is_worth(2 * doubling.before.top(), doubling.before.bottom())
+      and splits_into(doubling.doubled, doubling.digit, rest_after(i + 1, doublings, leftover))
   }
 }
 
-// The steps' digits, read as a whole number in binary.
-spec fn read_binary(steps: [Step]) -> Int {
-  last = steps.last() else return 0
-  2 * read_binary(steps[..steps.size - 1]) + last.digit
+// The doublings' digits, read as a whole number in binary.
+spec fn read_binary(doublings: [Doubling]) -> Int {
+  last = doublings.last() else return 0
+  2 * read_binary(doublings[..doublings.size - 1]) + last.digit
 }
 
-spec fn read_padded(steps: [Step], precision: Int) -> Int {
-  read_binary(steps) * big.power(2, precision - steps.size)
+spec fn read_padded(doublings: [Doubling], precision: Int) -> Int {
+  read_binary(doublings) * big.power(2, precision - doublings.size)
 }
 
 // Whether the number lies this share of the way from its inner neighbor to its outer one.
@@ -104,19 +104,19 @@ pub fn work(rounding: Rounding) -> Working? {
 
   // Every line of the working is right, and follows from the one before.
   claim if result is some(working) {
-    after_point = rest_after(0, working.steps, working.leftover)
+    after_point = rest_after(0, working.doublings, working.leftover)
     working.exponent == inner.exponent()
       and is_chain(working.chain, rounding.exact.abs().in_lowest_terms(), working.exponent)
       and is_shifted(working.scaled, rounding.exact.abs(), -working.exponent)
       and splits_into(working.scaled, inner.leading_digit(), after_point)
-      and are_doublings(working.steps, working.leftover)
+      and are_doublings(working.doublings, working.leftover)
   }
 
   // `round` doesn't double, yet these digits, with zeros after them, are its inner neighbor's.
   claim if result is some(working) {
-    unused = inner.format.precision_bits - working.steps.size
+    unused = inner.format.precision_bits - working.doublings.size
     (unused == 0 or unused > 0 and working.leftover.top() == 0)
-      and read_padded(working.steps, inner.format.precision_bits) == inner.fraction
+      and read_padded(working.doublings, inner.format.precision_bits) == inner.fraction
   }
 
   // What's left over leads to the decision that `round` took.
@@ -133,36 +133,36 @@ pub fn work(rounding: Rounding) -> Working? {
   if scaled.is_zero() or not scaled.is_below(Ratio.whole(2)) { return none }
 
   (leading_digit, start) = split_digit(scaled)
-  (steps, leftover) = double_repeatedly(start, rounding.inner.format.precision_bits)
-  spec digits = read_padded(steps, inner.format.precision_bits)
+  (doublings, leftover) = double_repeatedly(start, rounding.inner.format.precision_bits)
+  spec digits = read_padded(doublings, inner.format.precision_bits)
   proof doubling_agrees(rounding, scaled, leading_digit, start, digits, leftover)
-  Working { exponent, chain: chain_to_scale(size, exponent), scaled, steps, leftover }
+  Working { exponent, chain: chain_to_scale(size, exponent), scaled, doublings, leftover }
 }
 
-// Returns the steps, and what's left over after them.
-fn double_repeatedly(start: Ratio, precision: PrecisionBits) -> (List<Step>, Ratio) {
+// Returns the doublings, and what's left over after them.
+fn double_repeatedly(start: Ratio, precision: PrecisionBits) -> (List<Doubling>, Ratio) {
   proved require 0 <= start.top() < start.bottom()
   claim are_doublings(result.0, result.1) and rest_after(0, result.0, result.1) == start
   claim result.0.size == precision or result.0.size < precision and result.1.top() == 0
   claim expands_to(start, precision, read_padded(result.0, precision), result.1)
 
-  var leftover = start, steps = List<Step>()
+  var leftover = start, doublings = List<Doubling>()
   for position in 1..=precision {
-    invariant steps.size == position - 1
+    invariant doublings.size == position - 1
 
-    // The steps so far follow from each other, and their digits are the start of the expansion.
-    invariant are_doublings(steps, leftover) and rest_after(0, steps, leftover) == start
-    invariant expands_to(start, steps.size, read_binary(steps), leftover)
+    // The doublings so far follow from each other, and their digits are the start of the expansion.
+    invariant are_doublings(doublings, leftover) and rest_after(0, doublings, leftover) == start
+    invariant expands_to(start, doublings.size, read_binary(doublings), leftover)
 
     if leftover.is_zero() { break }
     doubled = leftover.scaled(2, 1)
     (digit, rest) = split_digit(doubled)
-    steps.push(Step { position, before: leftover, doubled, digit })
+    doublings.push(Doubling { position, before: leftover, doubled, digit })
     leftover = rest
   }
 
-  proof zeros_follow(start, steps.size, precision, read_binary(steps), leftover)
-  (steps, leftover)
+  proof zeros_follow(start, doublings.size, precision, read_binary(doublings), leftover)
+  (doublings, leftover)
 }
 
 // Splits a number that's below 2 at its point.
@@ -192,14 +192,14 @@ fn links(size: Ratio, exponent: Int, from: Int, to: Int) -> List<Link> {
 
 // Doubling leaves the denominator alone, so `==` is enough here, and much quicker than `equals`.
 pub fn Working.cycle(self) -> Cycle? {
-  claim if are_doublings(@steps, @leftover) and result is some(cycle) {
-    1 <= cycle.first < cycle.again <= @steps.size
-      and @steps[cycle.first - 1].before == @steps[cycle.again - 1].before
+  claim if are_doublings(@doublings, @leftover) and result is some(cycle) {
+    1 <= cycle.first < cycle.again <= @doublings.size
+      and @doublings[cycle.first - 1].before == @doublings[cycle.again - 1].before
   }
 
-  for i, step in @steps {
-    if @steps[..i].first_where(it => it.before == step.before) is some(earlier) {
-      return Cycle { first: earlier.position, again: step.position }
+  for i, doubling in @doublings {
+    if @doublings[..i].first_where(it => it.before == doubling.before) is some(earlier) {
+      return Cycle { first: earlier.position, again: doubling.position }
     }
   }
 

@@ -19,14 +19,14 @@ fn chain(working: Working) -> Text {
 test "a tenth is 1.6 times 2 to the -4, and its digits come from doubling 0.6" {
   working = worked("-0.1")
   expect working.exponent == -4 and chain(working) == "0.1 0.2 0.4 0.8 1.6"
-  expect working.steps.map(step => notation.text(step.before)) == ["0.6", "0.2", "0.4"]
-  expect working.steps.map(step => notation.text(step.doubled)) == ["1.2", "0.4", "0.8"]
-  expect working.steps.map(step => step.digit) == [1, 0, 0]
+  expect working.doublings.map(it => notation.text(it.before)) == ["0.6", "0.2", "0.4"]
+  expect working.doublings.map(it => notation.text(it.doubled)) == ["1.2", "0.4", "0.8"]
+  expect working.doublings.map(it => it.digit) == [1, 0, 0]
   expect notation.text(working.leftover) == "0.8"
 }
 
 expect chain(worked("1000", format: double)) == "1000 500 250 (4) 7.8125 3.90625 1.953125"
-expect chain(worked("1.5")) == "1.5" and worked("1.5").steps.size == 1
+expect chain(worked("1.5")) == "1.5" and worked("1.5").doublings.size == 1
 expect notation.text(worked("0.01").scaled) == "0.64"
 expect work(round(number(each("0", "256")), byte)) is none
 
@@ -48,7 +48,7 @@ test "the working reaches the digits and the decision that rounding does" (
     return
   }
 
-  digits = working.steps.map(it => "{it.digit}").join("")
+  digits = working.doublings.map(it => "{it.digit}").join("")
   expect digits.pad_end(format.precision_bits, fill: '0') == rounding.inner.precision_bits()
   expect split_digit(working.scaled).0 == rounding.inner.leading_digit()
   expect (rounding.place == :on_inner) == working.leftover.is_zero()

@@ -20,9 +20,7 @@ pub view Answer(run: Run, done: Calculation) {
 
   <section id="answer" aria-label="The answer">
     if run.times() > 1 {
-      <h2 id="which-step">
-        "Step {done.step_number.with_commas()} of {run.times().with_commas()}"
-      </h2>
+      <h2 id="which-step">"Step {done.step.with_commas()} of {run.times().with_commas()}"</h2>
     }
     <dl class.long={@is_long}>
       <dt>"The true answer"</dt>
@@ -32,7 +30,7 @@ pub view Answer(run: Run, done: Calculation) {
       <dt>"A program prints"</dt>
       <dd id="printed-answer"><Printed float={done.answer()}/></dd>
     </dl>
-    <Events run={run} step={done.step_number}/>
+    <Events run={run} step={done.step}/>
     if verdict.judge(done) is some(found) { <Comment found={found} is_repeated={run.times() > 1}/> }
     if printing.hides_error(done) {
       <p id="hidden-error">

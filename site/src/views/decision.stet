@@ -1,4 +1,4 @@
-// The third step of storing a number, which chooses between its two neighbors.
+// The third part of storing a number, which chooses between its two neighbors.
 import ../rules/float { Float }
 import ../rules/ratio { Ratio }
 import ../rules/rough
@@ -35,7 +35,7 @@ pub view Decide(rounding: Rounding, leftover: Ratio) {
   }
 }
 
-// The sign is still set aside in this step.
+// The sign is still set aside in this part.
 view Candidate(title: Str, float: Float, stored: Float) {
   <div class="candidate" class.chosen={float == stored}>
     <small>

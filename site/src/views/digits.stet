@@ -1,4 +1,4 @@
-// The first two steps of storing a number, which find its scale and then its digits.
+// The first two parts of storing a number, which find its scale and then its digits.
 import ../rules/doubling { Working }
 import ../rules/rough
 import ../rules/rounding { Rounding }
@@ -48,7 +48,7 @@ fn instruction(exponent: Int, is_too_small: Bool = false) -> Text {
 pub view FindDigits(rounding: Rounding, working: Working) {
   var shows_all = false
   live cycle = working.cycle()
-  count = working.steps.size
+  count = working.doublings.size
 
   if count > 0 {
     <p>
@@ -56,14 +56,17 @@ pub view FindDigits(rounding: Rounding, working: Working) {
       "binary digit, and the rest is doubled again."
     </p>
     <ol id="doublings">
-      for one in working.steps if @shows_all or one.position <= doublings_shown_at_first {
-        <li class.twin={@cycle is some(cycle) and [cycle.first, cycle.again].has(one.position)}>
-          <small>"#{one.position}"</small>
+      for doubling in working.doublings
+          if @shows_all or doubling.position <= doublings_shown_at_first {
+        <li
+          class.twin={@cycle is some(cycle) and [cycle.first, cycle.again].has(doubling.position)}
+        >
+          <small>"#{doubling.position}"</small>
           <div>
-            <div class="muted"><Exact number={one.before}/> " × 2"</div>
-            <div>"= " <Exact number={one.doubled} has_hint={true}/></div>
+            <div class="muted"><Exact number={doubling.before}/> " × 2"</div>
+            <div>"= " <Exact number={doubling.doubled} has_hint={true}/></div>
           </div>
-          <b class="precision">{one.digit}</b>
+          <b class="precision">{doubling.digit}</b>
         </li>
       }
     </ol>

@@ -6,7 +6,7 @@ import ./numbers { Exact, Stored }
 pub view Ledger(done: Calculation) {
   live found = errors.split(done)
   name = done.operation.result_name
-  (input_note, exact_note) = if done.step_number == 1 {
+  (input_note, exact_note) = if done.step == 1 {
     ("from rounding those two numbers", "of the numbers as they're stored")
   } else {
     (

@@ -12,19 +12,19 @@ import ../rules/rounding { Rounding }
 import ./numbers { Bits, Stored }
 import ./plot { Plot }
 
-// How many more ticks each step of zooming out shows on each side. One more step shows them all.
+// How many more ticks each level of zoom shows on each side. One more level shows them all.
 const extra_ticks = [0, 2, 6, 14, 30, 62]
 
 // A number with more characters than this is shortened in a caption.
 const longest_in_caption = 16
 
 pub view Neighbors(wanted: Ratio, rounding: Rounding, result_name: Str) {
-  var steps_out = 0
+  var asked_level = 0
   live format = rounding.stored.format
   live lines = zoom_levels(number_line.close_up(rounding.exact, wanted, @format), @format)
 
-  // Choosing fewer bits can leave fewer levels than the steps that were taken.
-  live level = min(@steps_out, @lines.size - 1)
+  // Choosing fewer bits can leave fewer levels than were asked for.
+  live level = min(@asked_level, @lines.size - 1)
   live line = @lines[@level]
   live overview = number_line.around([wanted, rounding.exact], @format)
 
@@ -38,7 +38,7 @@ pub view Neighbors(wanted: Ratio, rounding: Rounding, result_name: Str) {
       @level - 1
     }
 
-    @steps_out = asked.clamp(0, extra_ticks.size)
+    @asked_level = asked.clamp(0, extra_ticks.size)
   }
 
   <Figure
@@ -76,7 +76,7 @@ pub view Neighbors(wanted: Ratio, rounding: Rounding, result_name: Str) {
   }
 }
 
-// With only a few bits, the line takes in every number before the steps run out.
+// With only a few bits, the line takes in every number before the last level.
 fn zoom_levels(close_up: Line, format: Format) -> List<Line> {
   whole = number_line.everything(format)
   extra_ticks.map(extra => close_up.widened(extra)).filter(line => line != whole) + [whole]

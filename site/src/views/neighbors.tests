@@ -253,7 +253,7 @@ test "the axis stops where its ticks do" {
   expect drawn_between(tab, ".axis") == (8, 92)
 }
 
-// 8.00047 is stored as 8, so the difference is 0. The true answer is 7.7 steps above that.
+// 8.00047 is stored as 8, so the difference is 0. The true answer is 7.7 gaps above that.
 test "a true answer that's just past the last tick gets a line with its own neighbors" {
   tab = open_tab("/?a=8.00047&op=subtract&b=8")
   for _ in 0..2 { tab.click("Zoom out") }

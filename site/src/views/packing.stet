@@ -1,4 +1,4 @@
-// The last step of storing a number, which shows its bits and what they're really worth.
+// The last part of storing a number, which shows its bits and what they're really worth.
 import ../rules/errors
 import ../rules/float { Float }
 import ../rules/rough

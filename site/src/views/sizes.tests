@@ -31,7 +31,7 @@ test "every size keeps the sign of a zero" {
   expect tab.count(css("#sizes .exact", text: "−0")) == 5
 }
 
-// 0.00001 is stored as zero in the page's own 13 bits, and as 168 of a half's smallest steps.
+// 0.00001 is stored as zero in the page's own 13 bits, and as 168 of a half's smallest gaps.
 test "each size starts from what was typed, and names its own events" {
   tab = open_tab("/?a=0.00001&op=multiply&b=1")
   expect tab.texts(css("#sizes tbody tr"))[..3] == [

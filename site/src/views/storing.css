@@ -1,4 +1,4 @@
-ol { margin: 0.6rem 0 0; padding: 0; list-style: none; counter-reset: step; }
+ol { margin: 0.6rem 0 0; padding: 0; list-style: none; counter-reset: part; }
 
 li {
   position: relative;
@@ -8,13 +8,13 @@ li {
   margin: 0 0 0 0.8rem;
   padding: 0 0 1.75rem 1.5rem;
   border-left: 2px solid var(--border);
-  counter-increment: step;
+  counter-increment: part;
 }
 
 li:last-child { padding-bottom: 0; border-color: transparent; }
 
 li::before {
-  content: counter(step);
+  content: counter(part);
   position: absolute;
   left: calc(-0.8rem - 1px);
   width: 1.6rem;

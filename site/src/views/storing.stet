@@ -1,4 +1,4 @@
-// Shows step by step how each of the three numbers gets into its bits.
+// Explains how each of the three numbers gets into its bits, in numbered parts.
 import widgets/tabs
 import ../rules/calculation { Calculation, Stage }
 import ../rules/doubling
@@ -24,38 +24,38 @@ pub view Storing(done: Calculation, edit stage: Stage) {
       }
     </tabs.Tabs>
     <tabs.Panel id="stages">
-      <ol id="steps">
+      <ol id="explanation">
         if done.rounding_at(@stage) is some(rounding) {
-          <Steps rounding={rounding}/>
+          <Explanation rounding={rounding}/>
         } else {
-          <Step title="Store a special pattern">
+          <Part title="Store a special pattern">
             <p>"There's no exact {done.operation.result_name} to round."</p>
             <Packed float={done.answer()}/>
-          </Step>
+          </Part>
         }
       </ol>
     </tabs.Panel>
   </section>
 }
 
-view Steps(rounding: Rounding) {
+view Explanation(rounding: Rounding) {
   live found = doubling.work(rounding)
 
   if @found is some(working) {
-    <Step title="Find the scale"><FindScale rounding={rounding} working={working}/></Step>
-    <Step title="Double to get the digits">
+    <Part title="Find the scale"><FindScale rounding={rounding} working={working}/></Part>
+    <Part title="Double to get the digits">
       <FindDigits rounding={rounding} working={working}/>
-    </Step>
-    <Step title="Round"><Decide rounding={rounding} leftover={working.leftover}/></Step>
+    </Part>
+    <Part title="Round"><Decide rounding={rounding} leftover={working.leftover}/></Part>
   } else if rounding.overflowed() {
     largest = rough.power(2, rounding.stored.format.max_exponent())
-    <Step title="Run out of scale">
+    <Part title="Run out of scale">
       <p>
         "The largest scale that these bits have is {largest}. This number needs more, so it overflows."
       </p>
-    </Step>
+    </Part>
   }
-  <Step title="Store the bits">
+  <Part title="Store the bits">
     if rounding.stored.is_finite() and rounding.stored.leading_digit() == 1 {
       <p>
         "The digit before the point is 1, so it isn't stored. "
@@ -65,9 +65,9 @@ view Steps(rounding: Rounding) {
     }
     <Packed float={rounding.stored}/>
     <Worth rounding={rounding}/>
-  </Step>
+  </Part>
 }
 
-view Step(title: Str, children: view()) {
+view Part(title: Str, children: view()) {
   <li><h3>{title}</h3> children()</li>
 }

@@ -8,14 +8,14 @@ test "a tenth is followed from its digits to its bits" {
   tab = open_tab("/")
   expect tab.texts(css("#chain .exact")) == ["0.1", "0.2", "0.4", "0.8", "1.6"]
   expect tab.texts(css("#chain small"))[0] == "×2 →"
-  expect tab.has_text(css("#steps"), "That takes 4 doublings.")
+  expect tab.has_text(css("#explanation"), "That takes 4 doublings.")
   expect tab.texts(css("#scaled")) == ["So it's 1.6 × 2⁻⁴."]
   expect tab.texts(css("#doublings .exact"))[..8]
     == ["0.6", "1.2", "0.2", "0.4", "0.4", "0.8", "0.8", "1.6"]
   expect tab.texts(css("#doublings b")).join("") == "10011001"
   expect tab.has_text(css("#ending"), "Doubling #5 is the same as #1,")
   expect tab.texts(css(".twin small")) == ["#1", "#5"]
-  expect not tab.has_text(css("#steps"), "The minus sign gets a bit of its own")
+  expect not tab.has_text(css("#explanation"), "The minus sign gets a bit of its own")
   expect tab.texts(css("#decision > *")) == ["0.6", "That's more than half, so round up."]
   expect tab.texts(css(".candidate")) == [
     "Down binary 1.10011001 × 2⁻⁴ = 0.099853515625",
@@ -48,7 +48,7 @@ test "each tab follows its own number, and stays chosen while one is retyped" {
 test "a negative tie is rounded with its sign set aside" {
   tab = open_tab("/?a=-17&precision=3")
   expect tab.texts(css("#chain .exact")) == ["17", "8.5", "4.25", "2.125", "1.0625"]
-  expect tab.has_text(css("#steps"), "That takes 4 halvings.")
+  expect tab.has_text(css("#explanation"), "That takes 4 halvings.")
   expect tab.texts(css("#chain small"))[0] == "÷2 →"
   expect tab.texts(css("#packed small"))[..2] == ["minus", "4 + 7 = 11"]
   expect tab.has_text(css("#decision"), "That's a tie, so round down")
@@ -66,20 +66,21 @@ test "numbers at and past the ends of the scale are explained" {
   tab = open_tab("/?a=0.0005&op=divide&b=0&precision=3")
   expect tab.texts(css(".candidate.chosen")) == ["Down · chosen binary 0.000 × 2⁻⁶ = 0"]
   expect tab.has_text(css("#decision"), "less than half, so round down")
-  expect tab.has_text(css("#steps"), "still below 1 at the lowest scale")
+  expect tab.has_text(css("#explanation"), "still below 1 at the lowest scale")
   expect tab.texts(css("#packed small")) == ["plus", "all zeros means 2⁻⁶", "the digits after “0.”"]
 
   tab.type("First number", "250")
   expect tab.texts(css(".candidate.chosen"))
     == ["Up · chosen binary 1.000 × 2⁸ = 256, which is past the largest scale and overflows"]
   tab.type("First number", "1000")
-  expect tab.texts(css("#steps h3")) == ["Run out of scale", "Store the bits"]
+  expect tab.texts(css("#explanation h3")) == ["Run out of scale", "Store the bits"]
   expect tab.texts(css("#worth dd")) == ["∞", "Infinite"]
 
   tab.click("second number")
   expect bits(tab) == "00000000"
   tab.click("quotient")
-  expect tab.texts(css("#steps h3")) == ["Store a special pattern"] and bits(tab) == "01111000"
+  expect tab.texts(css("#explanation h3")) == ["Store a special pattern"]
+    and bits(tab) == "01111000"
 }
 
 // 0.9999 lies between 511/512 and 1, which has the next scale.
@@ -94,17 +95,17 @@ test "each neighbor has its own scale when rounding up carries" {
 // 0.015 lies between 7/512 and 8/512, which is the first number to start with a 1.
 test "each neighbor has its own leading digit, and no sign" {
   tab = open_tab("/?a=-0.015&precision=3")
-  expect tab.has_text(css("#steps"), "The minus sign gets a bit of its own")
-  expect tab.has_text(css("#steps"), "still below 1 at the lowest scale")
+  expect tab.has_text(css("#explanation"), "The minus sign gets a bit of its own")
+  expect tab.has_text(css("#explanation"), "still below 1 at the lowest scale")
   expect tab.texts(css(".candidate"))
     == ["Down binary 0.111 × 2⁻⁶ = 0.013671875", "Up · chosen binary 1.000 × 2⁻⁶ = 0.015625"]
-  expect tab.has_text(css("#steps"), "isn't stored. The scale's power has 7 added to it,")
+  expect tab.has_text(css("#explanation"), "isn't stored. The scale's power has 7 added to it,")
   expect bits(tab) == "10001000"
 }
 
 test "a number that fits has no neighbors to choose between" {
   tab = open_tab("/?a=1.25")
-  expect tab.has_text(css("#steps"), "already at least 1 and below 2")
+  expect tab.has_text(css("#explanation"), "already at least 1 and below 2")
   expect tab.texts(css("#doublings li")) == ["#1 0.25 × 2 = 0.5 0", "#2 0.5 × 2 = 1 1"]
   expect tab.texts(css("#ending"))
     == ["Nothing is left after the point, so any further digits are 0."]
@@ -117,7 +118,7 @@ test "a number that fits has no neighbors to choose between" {
   expect tab.count(css(".candidate")) == 2
 }
 
-test "the way to the scale is counted, whether it's one step or many" {
+test "the way to the scale is counted, whether it's short or long" {
   tab = open_tab("/")
   for (typed, sentence, between) in [
     ("0.75", "That takes 1 doubling.", "×2 →"),
@@ -125,18 +126,19 @@ test "the way to the scale is counted, whether it's one step or many" {
     ("1000", "That takes 9 halvings.", "÷2 → ÷2 → ÷2 → (4 more) ÷2 → ÷2 → ÷2 →"),
   ] {
     tab.visit("/?a={typed}&scale=5")
-    expect tab.has_text(css("#steps"), sentence)
+    expect tab.has_text(css("#explanation"), sentence)
     expect tab.texts(css("#chain small")).join(" ") == between
   }
 }
 
 test "a zero, an infinity and a NaN each have their own notes, and no leading 1" {
   tab = open_tab("/?a=-0&op=multiply&b=1000")
-  expect tab.texts(css("#steps h3")) == ["Store the bits"] and tab.count(css("#steps p")) == 0
+  expect tab.texts(css("#explanation h3")) == ["Store the bits"]
+    and tab.count(css("#explanation p")) == 0
   expect tab.texts(css("#worth dd")) == ["−0", "0"]
 
   tab.click("second number")
-  expect tab.texts(css("#steps p"))
+  expect tab.texts(css("#explanation p"))
     == ["The largest scale that these bits have is 2⁷. This number needs more, so it overflows."]
   expect tab.texts(css("#packed small"))
     == ["plus", "all ones is special", "all zeros means infinity"]
