@@ -2,9 +2,9 @@
 import big
 import ./calculation { Calculation }
 import ./float { Float }
+import ./magnitude
 import ./notation
 import ./ratio { Ratio }
-import ./rough
 
 part proofs/mark
 
@@ -28,8 +28,8 @@ spec fn Marked.shows_error(self, stored: Ratio, wanted: Ratio) -> Bool {
   start = @count - 1 - @places.size
   if top == 0 { return @count == 0 }
   @count > 0
-    and rough.reaches(top, bottom, start)
-    and (not rough.reaches(top, bottom, start + 1) or @count == @whole.size + @places.size)
+    and magnitude.reaches(top, bottom, start)
+    and (not magnitude.reaches(top, bottom, start + 1) or @count == @whole.size + @places.size)
 }
 
 // Returns none unless both answers are ordinary numbers.
@@ -57,7 +57,7 @@ fn against(answer: Float, wanted: Ratio) -> Marked {
   error = stored.minus(wanted)
   if error.is_zero() { return Marked { is_negative, whole, places, count: 0 } }
 
-  start = rough.magnitude(error)
+  start = magnitude.of(error)
   padded = places + "0".repeat(max(-start - places.size, 0))
   count = padded.size + min(start + 1, whole.size)
   marked = Marked { is_negative, whole, places: padded, count }
@@ -76,7 +76,7 @@ pub fn Marked.cut(self) -> (Text, Text) {
   // The second part has just the marked digits, and the point if that's among them.
   claim result.1.size == @count + if @count > @places.size > 0 { 1 } else { 0 }
 
-  sign = if @is_negative { "−" } else { "" }
+  sign = notation.sign(@is_negative)
   point = if @places.is_empty() { "" } else { "." }
   if @count <= @places.size {
     at = @places.size - @count

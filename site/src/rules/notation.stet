@@ -113,8 +113,11 @@ pub fn Notation.visible_size(self) -> Int {
   @text().char_count() - if @digits is :repeating(_, _, _) { "()".size } else { 0 }
 }
 
-pub fn Notation.sign(self) -> Text {
-  if @is_negative { "−" } else { "" }
+pub fn Notation.sign(self) -> Text { sign(@is_negative) }
+
+// What goes before a number's digits. It's a true minus sign, and not a hyphen.
+pub fn sign(is_negative: Bool) -> Text {
+  if is_negative { "−" } else { "" }
 }
 
 pub spec fn joined(whole: [u8], places: [u8]) -> [u8] {
@@ -142,4 +145,12 @@ pub fn with_point(digits: Str, first_place: Int) -> Text {
   if whole_size <= 0 { return "0.{"0".repeat(-whole_size)}{digits}" }
   if whole_size >= digits.size { return digits + "0".repeat(whole_size - digits.size) }
   "{digits[..whole_size]}.{digits[whole_size..]}"
+}
+
+pub const raised_digits: List<Text> = ["⁰", "¹", "²", "³", "⁴", "⁵", "⁶", "⁷", "⁸", "⁹"]
+
+// Writes a power with its exponent raised, as in 2⁻⁴.
+pub fn power(base: Int, exponent: Int) -> Text {
+  digits = "{exponent.abs()}".bytes.map(digit => raised_digits[digit - '0']).join("")
+  "{base}{if exponent < 0 { "⁻" } else { "" }}{digits}"
 }

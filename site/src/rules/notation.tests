@@ -16,6 +16,9 @@ expect text(fraction(-2, 58)) == "−1/29"
 expect text(fraction(1, 99990001)) == "0.(000000010000999999989999)"
 expect text(fraction(1, 21401)) == "1/21401"
 
+expect power(2, -1074) == "2⁻¹⁰⁷⁴" and power(2, 0) == "2⁰"
+expect power(10, 1234567890) == "10¹²³⁴⁵⁶⁷⁸⁹⁰"
+
 test "the smallest double is written with all of its 1,074 places" {
   smallest = Ratio.whole(1).scaled(2, -1074)
   written = text(smallest)

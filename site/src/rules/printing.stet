@@ -32,7 +32,7 @@ pub fn text(answer: Float) -> Text {
     }
   }
 
-  sign = if answer.is_negative { "−" } else { "" }
+  sign = notation.sign(answer.is_negative)
   if answer.is_zero() {
     zero = sign + "0"
     proof typed.spelling_is_read(zero, answer.is_negative, "0", [], 0)

@@ -1,9 +1,8 @@
 // Short, approximate forms of a number. They go beside an exact value that's hard to take in.
 import big { Integer, Nat }
+import ./magnitude
 import ./notation
 import ./ratio { Ratio }
-
-part proofs/rough
 
 const longest_brief_number = 11
 const longest_listed_number = 30
@@ -19,14 +18,14 @@ pub fn brief(number: Ratio) -> Text {
 pub fn for_list(number: Ratio) -> Text? {
   if notation.write(number).visible_size() <= longest_listed_number { return none }
 
-  tens = magnitude(number)
+  tens = magnitude.of(number)
   rounded = rounded_at(number, tens + 1 - listed_digits).decimal()
 
   // Rounding a run of nines up gives one more digit, which is a zero.
   (digits, first_place) = (rounded[..listed_digits], tens + rounded.size - listed_digits)
   plain = notation.with_point(digits, first_place)
-  with_power = "{notation.with_point(digits, 0)} × {power(10, first_place)}"
-  sign = if number.is_negative() { "−" } else { "" }
+  with_power = "{notation.with_point(digits, 0)} × {notation.power(10, first_place)}"
+  sign = notation.sign(number.is_negative())
   "{sign}{if with_power.char_count() < plain.char_count() { with_power } else { plain }}"
 }
 
@@ -36,30 +35,11 @@ fn rounded_at(number: Ratio, tens: Int) -> Integer {
   size.numerator.div_rounded(size.denominator.to_integer(), :half_even) else never
 }
 
-// Whether the size of `top / bottom` is at least ten to this power.
-pub spec fn reaches(top: Int, bottom: Int, tens: Int) -> Bool {
-  top.abs() * big.power(10, max(-tens, 0)) >= bottom * big.power(10, max(tens, 0))
-}
-
-// Returns the power of ten of the number's first digit.
-pub fn magnitude(number: Ratio) -> Int {
-  claim if number.top() != 0 {
-    reaches(number.top(), number.bottom(), result)
-      and not reaches(number.top(), number.bottom(), result + 1)
-  }
-
-  if number.is_zero() { return 0 }
-
-  guess = number.numerator.magnitude.decimal().size - number.denominator.decimal().size
-  proof lengths_give_size(number.top().abs(), number.bottom(), guess)
-  if number.abs().is_below(Ratio.whole(1).scaled(10, guess)) { guess - 1 } else { guess }
-}
-
 // Rounds to three digits, as in 0.898 or 4.44 × 10⁻¹⁷.
 pub fn three_digits(number: Ratio) -> Text {
-  tens = magnitude(number)
+  tens = magnitude.of(number)
   rounded = rounded_at(number, tens - 2)
-  sign = if number.is_negative() { "−" } else { "" }
+  sign = notation.sign(number.is_negative())
   if tens.abs() <= 2 {
     return "{sign}{notation.text(Ratio(rounded, Nat.from_u64(1)).scaled(10, tens - 2))}"
   }
@@ -67,12 +47,5 @@ pub fn three_digits(number: Ratio) -> Text {
   // Rounding 999.5 up gives a fourth digit.
   digits = rounded.decimal()
   exponent = tens + digits.size - 3
-  "{sign}{digits[..1]}.{digits[1..3]} × {power(10, exponent)}"
-}
-
-const raised_digits: List<Text> = ["⁰", "¹", "²", "³", "⁴", "⁵", "⁶", "⁷", "⁸", "⁹"]
-
-pub fn power(base: Int, exponent: Int) -> Text {
-  digits = "{exponent.abs()}".bytes.map(digit => raised_digits[digit - '0']).join("")
-  "{base}{if exponent < 0 { "⁻" } else { "" }}{digits}"
+  "{sign}{digits[..1]}.{digits[1..3]} × {notation.power(10, exponent)}"
 }

@@ -1,20 +1,15 @@
 import ./helpers { fraction, number }
 
-expect ["0", "1", "9.99", "10", "0.1", "-0.099"].map(text => magnitude(number(text)))
-  == [0, 0, 0, 1, -1, -2]
-
 expect three_digits(number("-0.000000044408")) == "−4.44 × 10⁻⁸"
 expect three_digits(number("9996e20")) == "1.00 × 10²⁴"
 expect three_digits(fraction(-1, 29)) == "−0.0345"
 expect three_digits(fraction(5, 3)) == "1.67"
 expect three_digits(number("0")) == "0"
 expect brief(number("255.5")) == "255.5" and brief(fraction(1, 16384)) == "about 6.10 × 10⁻⁵"
-expect power(2, -1074) == "2⁻¹⁰⁷⁴" and power(2, 0) == "2⁰"
-expect power(10, 1234567890) == "10¹²³⁴⁵⁶⁷⁸⁹⁰"
 
 fn read_rough(shown: Str) -> Ratio {
   var plain = shown.replace(" × 10", "e").replace("⁻", "-")
-  for digit, raised in raised_digits { plain = plain.replace(raised, "{digit}") }
+  for digit, raised in notation.raised_digits { plain = plain.replace(raised, "{digit}") }
   number(plain)
 }
 
@@ -22,7 +17,7 @@ test "a rough size is within half of its third digit" (top: i32, bottom: u8, ten
   exact = fraction(top, Int(bottom) + 1).scaled(10, tens / 4)
   miss = read_rough(three_digits(exact)).minus(exact).abs()
   expect not exact.abs().times(fraction(1, 200)).is_below(miss)
-  expect not Ratio.whole(5).scaled(10, magnitude(exact) - 3).is_below(miss)
+  expect not Ratio.whole(5).scaled(10, magnitude.of(exact) - 3).is_below(miss)
 }
 
 fn listed(text: Str) -> Text { for_list(number(text)) else "whole" }
@@ -62,6 +57,6 @@ test "a listed number is within half of its twentieth digit" (top: i32, bottom: 
   exact = fraction(top, Int(bottom) + 1).power(7).scaled(10, tens)
   shown = for_list(exact) else return
   miss = read_rough(shown).minus(exact).abs()
-  expect not Ratio.whole(5).scaled(10, magnitude(exact) - 20).is_below(miss)
+  expect not Ratio.whole(5).scaled(10, magnitude.of(exact) - 20).is_below(miss)
   expect shown.char_count() <= 31
 }

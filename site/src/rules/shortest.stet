@@ -1,8 +1,8 @@
 // Finds the shortest decimal that's stored as a given number, which is what a program prints.
 import big
 import ./float { Float }
+import ./magnitude
 import ./ratio { Ratio }
-import ./rough
 import ./rounding { Rounding, is_in_stretch, round, sizes_grow, stored_just_in_stretch }
 
 part proofs/shortest
@@ -82,7 +82,7 @@ pub fn for_answer(answer: Float) -> Figures {
     }
   }
 
-  first_place = rough.magnitude(answer.value())
+  first_place = magnitude.of(answer.value())
   for count in 1..=most_digits {
     // No shorter decimal is stored as the answer, and the last count always finds one.
     invariant count <= most_digits and needs_digits(answer, count)

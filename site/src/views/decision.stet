@@ -1,7 +1,7 @@
 // The third part of storing a number, which chooses between its two neighbors.
 import ../rules/float { Float }
+import ../rules/notation
 import ../rules/ratio { Ratio }
-import ../rules/rough
 import ../rules/rounding { Place, Rounding }
 import ./numbers { Exact }
 
@@ -44,7 +44,7 @@ view Candidate(title: Str, float: Float, stored: Float) {
     <div class="binary">
       <small>"binary "</small>
       "{float.leading_digit()}." <span class="precision">{float.precision_bits()}</span>
-      " × " <span class="scale">{rough.power(2, float.exponent())}</span>
+      " × " <span class="scale">{notation.power(2, float.exponent())}</span>
     </div>
     <div>
       "= " <Exact number={float.value().abs()}/>

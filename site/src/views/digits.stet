@@ -1,6 +1,6 @@
 // The first two parts of storing a number, which find its scale and then its digits.
 import ../rules/doubling { Working }
-import ../rules/rough
+import ../rules/notation
 import ../rules/rounding { Rounding }
 import ./numbers { Exact }
 
@@ -28,7 +28,7 @@ pub view FindScale(rounding: Rounding, working: Working) {
     "So it's "
     <Exact number={working.scaled}/>
     " × "
-    <b class="scale">{rough.power(2, working.exponent)}</b> "."
+    <b class="scale">{notation.power(2, working.exponent)}</b> "."
   </p>
 }
 

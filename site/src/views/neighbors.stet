@@ -125,7 +125,7 @@ view Caption(line: Line, format: Format) {
 
 fn both_places(mark: Float) -> Text {
   exact = notation.text(mark.value())
-  "±{if exact.size <= longest_in_caption { exact } else { rough.power(2, mark.exponent()) }}"
+  "±{if exact.size <= longest_in_caption { exact } else { notation.power(2, mark.exponent()) }}"
 }
 
 fn gap_text(gap: Ratio) -> Text {

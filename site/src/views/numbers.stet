@@ -1,5 +1,6 @@
 // Draws a number with all of its digits.
 import ../rules/float { Float }
+import ../rules/magnitude
 import ../rules/notation { Digits }
 import ../rules/printing
 import ../rules/ratio { Ratio }
@@ -40,7 +41,7 @@ pub view Exact(
 
 // Follows a number that's hard to take in with its rough size, or says that it repeats.
 pub view Hint(number: Ratio, digits: Digits) {
-  if digits is :fraction(_, _) or rough.magnitude(number).abs() >= hard_to_read_magnitude {
+  if digits is :fraction(_, _) or magnitude.of(number).abs() >= hard_to_read_magnitude {
     " " <span class="hint">"(about {rough.three_digits(number)})"</span>
   } else if digits is :repeating(_, _, _) {
     " " <span class="hint">"(repeating)"</span>
@@ -56,7 +57,7 @@ pub view Stored(float: Float, has_hint: Bool = false) {
 }
 
 pub fn stored_text(float: Float) -> Text {
-  sign = if float.is_negative { "−" } else { "" }
+  sign = notation.sign(float.is_negative)
   if float.is_nan() { return "NaN" }
   if float.is_infinite() { return "{sign}∞" }
   "{sign}{notation.text(float.value().abs())}"

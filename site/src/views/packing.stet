@@ -1,7 +1,7 @@
 // The last part of storing a number, which shows its bits and what they're really worth.
 import ../rules/errors
 import ../rules/float { Float }
-import ../rules/rough
+import ../rules/notation
 import ../rules/rounding { Rounding }
 import ./ledger { Amount }
 import ./numbers { Stored }
@@ -44,8 +44,9 @@ fn sign_note(float: Float) -> Text {
 
 fn scale_note(float: Float) -> Text {
   if not float.is_finite() { return "all ones is special" }
-  if float.scale == 0 { return "all zeros means {rough.power(2, float.exponent())}" }
-  "{float.exponent()} + {float.format.max_exponent()} = {float.scale}".replace("-", "−")
+  if float.scale == 0 { return "all zeros means {notation.power(2, float.exponent())}" }
+  exponent = "{notation.sign(float.exponent() < 0)}{float.exponent().abs()}"
+  "{exponent} + {float.format.max_exponent()} = {float.scale}"
 }
 
 fn precision_note(float: Float) -> Text {

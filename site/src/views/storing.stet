@@ -2,7 +2,7 @@
 import widgets/tabs
 import ../rules/calculation { Calculation, Stage }
 import ../rules/doubling
-import ../rules/rough
+import ../rules/notation
 import ../rules/rounding { Rounding }
 import ./decision { Decide }
 import ./digits { FindDigits, FindScale }
@@ -48,7 +48,7 @@ view Explanation(rounding: Rounding) {
     </Part>
     <Part title="Round"><Decide rounding={rounding} leftover={working.leftover}/></Part>
   } else if rounding.overflowed() {
-    largest = rough.power(2, rounding.stored.format.max_exponent())
+    largest = notation.power(2, rounding.stored.format.max_exponent())
     <Part title="Run out of scale">
       <p>
         "The largest scale that these bits have is {largest}. This number needs more, so it overflows."

@@ -24,8 +24,8 @@ proof fn padding_keeps_value(marked: Marked, places: Text, answer: Float) {
 }
 
 proof fn reaches_lower_places(top: Int, bottom: Int, low: Int, high: Int) {
-  require bottom > 0, low <= high, rough.reaches(top, bottom, high)
-  claim rough.reaches(top, bottom, low)
+  require bottom > 0, low <= high, magnitude.reaches(top, bottom, high)
+  claim magnitude.reaches(top, bottom, low)
   decreases high - low
 
   if low < high { reaches_lower_places(top, bottom, low + 1, high) }

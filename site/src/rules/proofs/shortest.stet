@@ -6,8 +6,8 @@ spec fn one_in_units(answer: Float) -> Int { big.power(2, answer.format.unit_hal
 spec fn starts_at(answer: Float, place: Int) -> Bool {
   answer.is_finite()
     and not answer.is_zero()
-    and rough.reaches(answer.size(), one_in_units(answer), place)
-    and not rough.reaches(answer.size(), one_in_units(answer), place + 1)
+    and magnitude.reaches(answer.size(), one_in_units(answer), place)
+    and not magnitude.reaches(answer.size(), one_in_units(answer), place + 1)
 }
 
 // No decimal with fewer digits than this is stored as the answer.
@@ -78,7 +78,7 @@ proof fn stretch_follows_value(
 
 proof fn reaches_further(size: Int, one: Int, tens: Int, more: Int) {
   require size > 0, one > 0, more >= 0
-  claim rough.reaches(size, one, tens + more)
+  claim magnitude.reaches(size, one, tens + more)
     == (size * down(tens) >= big.power(10, more) * (one * up(tens)))
 
   tens_add(tens, more)

@@ -1,4 +1,4 @@
-part of rough
+part of magnitude
 
 proof fn length_gives_size(number: Int) {
   require number > 0
