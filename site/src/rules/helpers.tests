@@ -1,6 +1,7 @@
 // Short ways to write numbers and formats in the tests.
 import ./calculation { Calculation }
 import ./float { Float, Format }
+import ./notation
 import ./operation { Operation }
 import ./ratio { Ratio }
 import ./rounding
@@ -29,6 +30,13 @@ pub fn read_shown(text: Str) -> Ratio {
   places = start.cut('.').1 else panic("digits only repeat after a point")
   number(start)
     .plus(quotient(number(cycle), number("9".repeat(cycle.size) + "0".repeat(places.size))))
+}
+
+// Reads a rounded number, which may be as in 4.44 × 10⁻¹⁷.
+pub fn read_rough(shown: Str) -> Ratio {
+  var plain = shown.replace(" × 10", "e").replace("⁻", "-")
+  for digit, raised in notation.raised_digits { plain = plain.replace(raised, "{digit}") }
+  number(plain)
 }
 
 // These are sizes that the page offers.

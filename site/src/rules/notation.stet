@@ -108,11 +108,6 @@ pub fn Notation.text(self) -> Text {
   }
 }
 
-// How many characters the page shows, where repeating digits have a line in place of brackets.
-pub fn Notation.visible_size(self) -> Int {
-  @text().char_count() - if @digits is :repeating(_, _, _) { "()".size } else { 0 }
-}
-
 pub fn Notation.sign(self) -> Text { sign(@is_negative) }
 
 // What goes before a number's digits. It's a true minus sign, and not a hyphen.

@@ -5,18 +5,16 @@ import ../rules/mark
 import ../rules/notation
 import ../rules/printing
 import ../rules/ratio { Ratio }
+import ../rules/room { Room }
 import ../rules/run { Run }
 import ../rules/verdict { Verdict }
 import ./events { Events }
 import ./numbers { Exact, Printed, Stored }
 
-// An answer with more characters than this is set in smaller type.
-const longest_headline = 26
-
 pub view Answer(run: Run, done: Calculation) {
   live parts = mark.of_answer(done)?.cut()
-  live is_long = @parts is some((plain, marked)) and plain.size + marked.size > longest_headline
-    or done.true_answer is some(wanted) and notation.text(wanted).size > longest_headline
+  live is_long = @parts is some((plain, marked)) and not Room.headline.fits(plain + marked)
+    or done.true_answer is some(wanted) and not Room.headline.fits(notation.text(wanted))
 
   <section id="answer" aria-label="The answer">
     if run.times() > 1 {

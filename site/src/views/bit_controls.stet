@@ -1,12 +1,12 @@
 // Chooses how many binary digits go to the scale and to the precision.
 import ../rules/float { Format, PrecisionBits, ScaleBits }
 import ../rules/presets { Preset }
-import ../rules/rough
+import ../rules/shorten
 
 pub view BitControls(edit scale: ScaleBits, edit precision: PrecisionBits) {
   live format = Format { scale_bits: @scale, precision_bits: @precision }
-  live smallest = rough.brief(@format.smallest().value())
-  live largest = rough.brief(@format.largest().value())
+  live smallest = shorten.for_sentence(@format.smallest().value())
+  live largest = shorten.for_sentence(@format.largest().value())
 
   <section class="stack">
     <label class="scale">

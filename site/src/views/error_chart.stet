@@ -1,16 +1,12 @@
 // Draws the total error at every step of a run.
 import ../rules/chart { Chart }
-import ../rules/notation
 import ../rules/ratio { Ratio }
-import ../rules/rough
 import ../rules/run { Run }
+import ../rules/shorten
 import ./numbers { Exact }
 
 // With more steps than this, the points are small enough to merge into a line.
 const most_large_points = 40
-
-// An error with more characters than this is shortened on the axis.
-const longest_label = 16
 
 pub view ErrorChart(run: Run, step: Int, children: view(), on.choose: Int) {
   live drawn = chart.of_run(run)
@@ -58,10 +54,10 @@ pub view ErrorChart(run: Run, step: Int, children: view(), on.choose: Int) {
 }
 
 view EndLabel(error: Ratio) {
-  if notation.text(error).char_count() <= longest_label {
-    <Exact number={error} has_plus={true}/>
+  if shorten.about_if_long(error, :chart_axis) is some(rough_size) {
+    {rough_size}
   } else {
-    "about {rough.three_digits(error)}"
+    <Exact number={error} has_plus={true}/>
   }
 }
 

@@ -1,8 +1,8 @@
 // Names each overflow, underflow, division by zero and stuck step, and says what came of it.
 import ../rules/calculation { Calculation, Stage }
 import ../rules/naming { Event, Named }
-import ../rules/rough
 import ../rules/run { Run }
+import ../rules/shorten
 import ./numbers
 
 pub view Events(run: Run, step: Int) {
@@ -44,12 +44,12 @@ pub fn stage_name(stage: Stage, done: Calculation) -> Text {
 fn explain(happening: Event, done: Calculation) -> Text {
   match happening {
     :overflow(stage) => {
-      largest = rough.brief(done.format().largest().value())
+      largest = shorten.for_sentence(done.format().largest().value())
       "The {stage_name(stage, done)} is too far from zero for these bits, which stop at "
         + "{largest}. It's stored as infinity."
     }
     :underflow(stage) => {
-      smallest = rough.brief(done.format().smallest().value())
+      smallest = shorten.for_sentence(done.format().smallest().value())
       "The {stage_name(stage, done)} is too near zero for these bits, whose smallest step is "
         + "{smallest}. It's stored as zero."
     }

@@ -4,19 +4,15 @@ import extra/data_table
 import extra/zoomable/buttons
 import ../rules/float { Float, Format }
 import ../rules/gaps
-import ../rules/notation
 import ../rules/number_line { Line }
 import ../rules/ratio { Ratio }
-import ../rules/rough
 import ../rules/rounding { Rounding }
+import ../rules/shorten
 import ./numbers { Bits, Stored }
 import ./plot { Plot }
 
 // How many more ticks each level of zoom shows on each side. One more level shows them all.
 const extra_ticks = [0, 2, 6, 14, 30, 62]
-
-// A number with more characters than this is shortened in a caption.
-const longest_in_caption = 16
 
 pub view Neighbors(wanted: Ratio, rounding: Rounding, result_name: Str) {
   var asked_level = 0
@@ -112,25 +108,17 @@ view Caption(line: Line, format: Format) {
   if line.is_crowded() {
     "The gray band holds {count} storable numbers, too many to draw one by one."
     if not line.gap_marks().is_empty() {
-      places = line.gap_marks().filter(mark => not mark.is_negative).map(mark => both_places(mark))
+      places = line.gap_marks()
+        .filter(mark => not mark.is_negative)
+        .map(mark => "±{shorten.for_gap_mark(mark)}")
       " The green marks ({places.join(", ")}) are the places farthest from zero where the gap "
-      "between neighbors doubles. The smallest gap is {gap_text(gaps.smallest(format))}, "
-      "and the largest is {gap_text(gaps.largest(format))}."
+      "between neighbors doubles. The smallest gap is {shorten.for_gap(gaps.smallest(format))}, "
+      "and the largest is {shorten.for_gap(gaps.largest(format))}."
     }
   } else {
     "Only these {count} ticks can be stored here. "
     "Anything inside the blue stretch rounds to the computer's answer."
   }
-}
-
-fn both_places(mark: Float) -> Text {
-  exact = notation.text(mark.value())
-  "±{if exact.size <= longest_in_caption { exact } else { notation.power(2, mark.exponent()) }}"
-}
-
-fn gap_text(gap: Ratio) -> Text {
-  (exact, brief) = (notation.text(gap), rough.brief(gap))
-  if exact == brief or exact.size > longest_in_caption { brief } else { "{exact} ({brief})" }
 }
 
 data Row { letter: Text, index: Int }

@@ -4,13 +4,11 @@ import ../rules/magnitude
 import ../rules/notation { Digits }
 import ../rules/printing
 import ../rules/ratio { Ratio }
+import ../rules/room { Room }
 import ../rules/rough
 
 // From this power of ten on, a person would have to count zeros to see a number's size.
 const hard_to_read_magnitude = 7
-
-// The tables of sizes and of ticks keep a number of up to this many characters on one line.
-const longest_short_number = 16
 
 pub view Exact(
   number: Ratio,
@@ -20,7 +18,8 @@ pub view Exact(
 ) {
   live written = notation.write(number)
   shows_plus = has_plus and not number.is_negative() and not number.is_zero()
-  is_short = @written.visible_size() + Int(shows_plus) <= longest_short_number
+  plus = if shows_plus { "+" } else { "" }
+  is_short = Room.table_cell.fits(plus + @written.text())
 
   <span class="exact" class.short={is_short} class.signed={shows_plus or number.is_negative()}>
     if shows_plus { "+" }
@@ -42,7 +41,7 @@ pub view Exact(
 // Follows a number that's hard to take in with its rough size, or says that it repeats.
 pub view Hint(number: Ratio, digits: Digits) {
   if digits is :fraction(_, _) or magnitude.of(number).abs() >= hard_to_read_magnitude {
-    " " <span class="hint">"(about {rough.three_digits(number)})"</span>
+    " " <span class="hint">"({rough.about(number)})"</span>
   } else if digits is :repeating(_, _, _) {
     " " <span class="hint">"(repeating)"</span>
   }

@@ -44,7 +44,10 @@ fn sign_note(float: Float) -> Text {
 
 fn scale_note(float: Float) -> Text {
   if not float.is_finite() { return "all ones is special" }
-  if float.scale == 0 { return "all zeros means {notation.power(2, float.exponent())}" }
+  if float.scale == 0 {
+    return "all zeros means {notation.power(2, float.exponent())}"
+  }
+
   exponent = "{notation.sign(float.exponent() < 0)}{float.exponent().abs()}"
   "{exponent} + {float.format.max_exponent()} = {float.scale}"
 }

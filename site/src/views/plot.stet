@@ -2,12 +2,11 @@
 import ../rules/float { Float }
 import ../rules/number_line { Line, Spot }
 import ../rules/ratio { Ratio }
+import ../rules/room { Room }
 import ../rules/rounding { Rounding }
 import ./numbers
 
-// A tick's value is written under it if it's this short, and the labels are this many percent
-// apart.
-const longest_tick_value = 14
+// The ticks' values are only written under them if the labels are this many percent apart.
 const room_for_tick_value = 13.0
 
 pub view Plot(line: Line, wanted: Ratio, rounding: Rounding, result_name: Str, ...div) {
@@ -49,8 +48,8 @@ pub view Plot(line: Line, wanted: Ratio, rounding: Rounding, result_name: Str, .
 view Axis(line: Line, answer: Float) {
   labeled = line.labeled_ticks(answer)
   places = labeled.map(tick => line.stored_spot(tick).percent)
-  has_values = labeled.all(tick => numbers.stored_text(tick).char_count() <= longest_tick_value)
-    and are_well_apart(places)
+  has_values =
+    labeled.all(tick => Room.under_tick.fits(numbers.stored_text(tick))) and are_well_apart(places)
 
   // Any more of the axis would have storable numbers on it that get no tick.
   <div

@@ -4,8 +4,8 @@ import extra/data_table
 import ../rules/calculation
 import ../rules/mark
 import ../rules/ratio { Ratio }
-import ../rules/rough
 import ../rules/run { Run }
+import ../rules/shorten
 import ./answer { MarkedAnswer, TrueAnswer }
 
 data Row { step: Int }
@@ -42,7 +42,7 @@ pub view StepList(run: Run, step: Int) {
 }
 
 view ListedTrueAnswer(wanted: Ratio?) {
-  live shortened = if wanted is some(number) { rough.for_list(number) } else { none }
+  live shortened = if wanted is some(number) { shorten.for_list(number) } else { none }
 
   if @shortened is some(digits) {
     "about " <span class="rounded">{digits}</span>
