@@ -1,6 +1,6 @@
 // Lays out the total error of every step. Each position is a percentage, from the left or the top.
-import big { Nat }
 import ./errors
+import ./quick_compare
 import ./ratio { Ratio }
 import ./run { Run }
 
@@ -9,10 +9,6 @@ part proofs/chart
 // The step axis is labeled at the first of these intervals that needs no more labels than this.
 const intervals = [1, 2, 5, 10, 20, 50, 100, 200]
 const most_intervals = 5
-
-// Errors are compared by this many leading bits, in turn. The second is for a stuck answer, whose
-// error can get one more bit in common with the one before at each step.
-const leading_bits = [64, 1100]
 
 pub data Total { step: Int, error: Ratio }
 pub data Point { key step: Int, left: F64, top: F64 }
@@ -107,7 +103,7 @@ fn farthest(found: [Total], side: Int) -> Ratio? {
     invariant is_farthest(far, side, found[..at])
 
     if total.error.numerator.sign() != side { continue }
-    if far is some(best) and not is_smaller(best, total.error) { continue }
+    if far is some(best) and not quick_compare.is_smaller(best, total.error) { continue }
     proof farther_is_farthest(total.error, far, side, found[..at])
     far = total.error
   }
@@ -115,47 +111,14 @@ fn farthest(found: [Total], side: Int) -> Ratio? {
   far
 }
 
-// Multiplying out two errors of thousands of digits at every step would double the time of a long
-// run. So that's only done if they have different denominators, and the same leading bits.
-fn is_smaller(a: Ratio, b: Ratio) -> Bool {
-  claim result == (a.top().abs() * b.bottom() < b.top().abs() * a.bottom())
-
-  if a.denominator == b.denominator {
-    return a.numerator.magnitude.compare(b.numerator.magnitude) < 0
-  }
-
-  twos = max(rough_twos(a) else 0, rough_twos(b) else 0)
-  for bits in leading_bits {
-    order = whole_part(a, bits - twos).compare(whole_part(b, bits - twos))
-    proof whole_parts_keep_order(a, b, bits - twos)
-    proof whole_parts_keep_order(b, a, bits - twos)
-    if order != 0 { return order < 0 }
-  }
-
-  a.abs().is_below(b.abs())
-}
-
-// The whole part of the number's size, after it's been doubled this many times.
-fn whole_part(number: Ratio, twos: Int) -> Nat {
-  claim result.value() == doubled(number.top().abs(), twos) / doubled(number.bottom(), -twos)
-
-  top = number.numerator.magnitude.shl(max(twos, 0))
-  (top.div_rem(number.denominator.shl(max(-twos, 0))) else never).quotient
-}
-
 // An error can be far too large or too small for a double, so all of them are first doubled or
 // halved together, until the largest is near 1.
 fn in_proportion(found: [Total]) -> List<F64> {
-  twos = found.filter_map(total => rough_twos(total.error)).max() else 0
+  twos = found.filter_map(total => total.error.rough_twos()).max() else 0
   found.map(total => {
     Ratio(total.error.numerator.shl(max(-twos, 0)), total.error.denominator.shl(max(twos, 0)))
       .to_float()
   })
-}
-
-fn rough_twos(number: Ratio) -> Int? {
-  if number.is_zero() { return none }
-  number.numerator.magnitude.bit_length() - number.denominator.bit_length()
 }
 
 fn top_of(size: F64, high: F64, low: F64) -> F64 {

@@ -1,4 +1,4 @@
-import ./helpers { double, fraction, lesson, number, run_of }
+import ./helpers { double, lesson, number, run_of }
 import ./notation
 
 fn tops(chart: Chart) -> List<Int> { chart.points.map(point => percent(point.top)) }
@@ -35,10 +35,3 @@ test "errors that a double can't hold are still drawn to scale" {
 expect labeled_steps(run_of("1 + 1", 3)) == [1, 2, 3]
 expect labeled_steps(run_of("1 + 1", 12)) == [1, 5, 10]
 expect labeled_steps(run_of("1 + 1", 1000)) == [1, 200, 400, 600, 800, 1000]
-
-// These two differ after about 130 bits and after about 1,300, and have different denominators.
-test "errors are told apart, however many leading bits they share" {
-  (third, just_under) = (fraction(-1, 3), number("0.{"3".repeat(each(40, 400))}"))
-  expect is_smaller(just_under, third) and not is_smaller(third, just_under)
-  expect not is_smaller(third, fraction(2, 6))
-}

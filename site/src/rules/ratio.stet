@@ -97,6 +97,12 @@ pub fn Ratio.to_float(self) -> F64 {
   @numerator.divide_to_float(@denominator.to_integer()) else too_far
 }
 
+// The power of 2 of the first binary digit, or one more than that. Zero has none.
+pub fn Ratio.rough_twos(self) -> Int? {
+  if @is_zero() { return none }
+  @numerator.magnitude.bit_length() - @denominator.bit_length()
+}
+
 pub fn Ratio.in_lowest_terms(self) -> Ratio {
   claim result.is_worth(@top(), @bottom())
 
