@@ -10,10 +10,20 @@ part proofs/chart
 const intervals = [1, 2, 5, 10, 20, 50, 100, 200]
 const most_intervals = 5
 
+// The two sides of the line at zero, with the sign of the errors on each.
+table Side | sign: Int {
+  above    | 1
+  below    | -1
+}
+
+// The claim on the chart's ends goes by these signs too, so it wouldn't notice if they were swapped.
+claim Side.above.sign == 1 and Side.below.sign == -1
+
 pub data Total { step: Int, error: Ratio }
 pub data Point { key step: Int, left: F64, top: F64 }
 
-// The chart reaches from zero to the highest error above it, and to the lowest below it.
+// The chart reaches from zero to the highest error above it, and to the lowest below it. Those two
+// are exact, since the axis gives them as figures.
 pub data Chart { points: List<Point>, zero_top: F64, highest: Ratio?, lowest: Ratio? }
 
 // A total error has a figure if there's a true answer, and the computer's is finite.
@@ -46,19 +56,19 @@ fn totals(run: Run) -> List<Total> {
   found
 }
 
-// Whether `end` is the total error that's farthest to this side of zero, where 1 is above and -1 is
-// below. It has to be none just if no error is on that side.
-spec fn is_end(end: Ratio?, side: Int, run: Run) -> Bool {
+// Whether `end` is the total error that's farthest to this side of zero. It has to be none just if
+// no error is on that side.
+spec fn is_end(end: Ratio?, side: Side, run: Run) -> Bool {
   match end {
-    some(far) => side * far.top() > 0
+    some(far) => side.sign * far.top() > 0
       and (any step in 1..=run.times() { figure(step, run) == end })
       and every step in 1..=run.times() {
         if figure(step, run) is some(error) {
-          side * error.top() * far.bottom() <= side * far.top() * error.bottom()
+          side.sign * error.top() * far.bottom() <= side.sign * far.top() * error.bottom()
         }
       }
     none => every step in 1..=run.times() {
-      if figure(step, run) is some(error) { side * error.top() <= 0 }
+      if figure(step, run) is some(error) { side.sign * error.top() <= 0 }
     }
   }
 }
@@ -68,7 +78,7 @@ spec fn figure(step: Int, run: Run) -> Ratio? {
 }
 
 pub fn of_run(run: Run) -> Chart {
-  claim is_end(result.highest, 1, run) and is_end(result.lowest, -1, run)
+  claim is_end(result.highest, :above, run) and is_end(result.lowest, :below, run)
   claim every point in result.points { has_figure(point.step, run) }
   claim every step in 1..=run.times() {
     if has_figure(step, run) {
@@ -77,32 +87,32 @@ pub fn of_run(run: Run) -> Chart {
   }
 
   found = totals(run)
-  sizes = in_proportion(found)
-  (high, low) = (max(sizes.max() else 0.0, 0.0), min(sizes.min() else 0.0, 0.0))
+  rough_errors = in_proportion(found)
+  rough_high = max(rough_errors.max() else 0.0, 0.0)
+  rough_low = min(rough_errors.min() else 0.0, 0.0)
   points = List.filled_by(found.size, i => Point {
     step: found[i].step,
     left: left_of(found[i].step, run),
-    top: top_of(sizes[i], high, low),
+    top: top_of(rough_errors[i], rough_high, rough_low),
   })
 
   Chart {
     points,
-    zero_top: top_of(0.0, high, low),
-    highest: farthest(found, 1),
-    lowest: farthest(found, -1),
+    zero_top: top_of(0.0, rough_high, rough_low),
+    highest: farthest(found, :above),
+    lowest: farthest(found, :below),
   }
 }
 
-// The errors are compared exactly, since their sizes on the chart can't tell near ones apart.
-fn farthest(found: [Total], side: Int) -> Ratio? {
-  proved require side == 1 or side == -1
+// The errors are compared exactly, since their rough sizes can't tell near ones apart.
+fn farthest(found: [Total], side: Side) -> Ratio? {
   claim is_farthest(result, side, found)
 
   var far: Ratio? = none
   for at, total in found {
     invariant is_farthest(far, side, found[..at])
 
-    if total.error.numerator.sign() != side { continue }
+    if total.error.numerator.sign() != side.sign { continue }
     if far is some(best) and not quick_compare.is_smaller(best, total.error) { continue }
     proof farther_is_farthest(total.error, far, side, found[..at])
     far = total.error
@@ -121,8 +131,9 @@ fn in_proportion(found: [Total]) -> List<F64> {
   })
 }
 
-fn top_of(size: F64, high: F64, low: F64) -> F64 {
-  if high == low { 50.0 } else { 100.0 * (high - size) / (high - low) }
+fn top_of(rough_error: F64, rough_high: F64, rough_low: F64) -> F64 {
+  if rough_high == rough_low { return 50.0 }
+  100.0 * (rough_high - rough_error) / (rough_high - rough_low)
 }
 
 pub fn left_of(step: Int, run: Run) -> F64 { 100.0 * F64(step - 1) / F64(max(run.times() - 1, 1)) }
