@@ -1,4 +1,5 @@
 import calls { CallError }
+import ./address { Choices, MendSlips }
 import ./rules/calculation { Calculation, Stage }
 import ./rules/float { Format, PrecisionBits, ScaleBits }
 import ./rules/operation { Operation }
@@ -32,8 +33,10 @@ view Calculator(
   live most_times = most_times_for(@op, @b)
   live count = times.parse(@times, @most_times)
   live run = try_run(@a, @op, @b, @format, @count)
+  live choices = Choices { first: @a, operation: @op, second: @b, times: @times, format: @format }
 
   <title>"What the Computer Stores"</title>
+  <MendSlips choices={@choices}/>
   <main>
     <header>
       <h1>"What the Computer Stores"</h1>
@@ -55,9 +58,7 @@ view Calculator(
       <BitControls scale={edit @scale} precision={edit @precision}/>
     </div>
     <div class="results">
-      if not link_notice.slips.is_empty() {
-        <LinkNotice boxes={(@a, @b, @times)} operation={@op} format={@format}/>
-      }
+      <LinkNotice format={@format}/>
       if @run is some(run) {
         <Results
           run={run}
