@@ -36,4 +36,10 @@ button[aria-pressed="true"] { background: var(--primary); color: var(--primary-f
 @media print {
   .results > section { display: block; }
   .results > section > :not(:first-child) { margin-top: 0.9rem; }
+
+  /* A grid of names and values can be that tall, since a value can have thousands of digits. So
+     each name floats beside its value, in the --name-width that the view's own sheet gives it. */
+  .named-values { display: block; break-inside: avoid; }
+  .named-values > dt { float: left; clear: left; width: var(--name-width); }
+  .named-values > dd { margin-left: var(--name-width); }
 }

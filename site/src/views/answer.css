@@ -17,9 +17,10 @@ mark { border-radius: 0.2rem; background: var(--destructive-soft); color: var(--
   dd { font-size: 1.5rem; }
 }
 
+/* On paper, style.css lays out .named-values without a grid, and says why. */
 @media print {
-  dl { display: block; break-inside: avoid; }
-  dt { float: left; clear: left; width: 9rem; padding-top: 0.85rem; }
-  dd { margin: 0 0 0.25rem 9rem; }
+  .named-values { --name-width: 9rem; }
+  dt { padding-top: 0.85rem; }
+  dd { margin-bottom: 0.25rem; }
   dl.long dt { padding-top: 0; }
 }

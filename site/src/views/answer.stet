@@ -20,7 +20,7 @@ pub view Answer(run: Run, done: Calculation) {
     if run.times() > 1 {
       <h2 id="which-step">"Step {done.step.with_commas()} of {run.times().with_commas()}"</h2>
     }
-    <dl class.long={@is_long}>
+    <dl class="named-values" class.long={@is_long}>
       <dt>"The true answer"</dt>
       <dd id="true-answer"><TrueAnswer wanted={done.true_answer}/></dd>
       <dt>"The computer's"</dt>

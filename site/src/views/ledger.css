@@ -25,8 +25,9 @@ dl > .total { border-top: 3px double var(--border); border-radius: 0; }
   dt small { display: inline; }
 }
 
+/* On paper, style.css lays out .named-values without a grid, and says why. A name with its note
+   can be taller than its value, so each row has to hold its float. */
 @media print {
-  dl > div { display: flow-root; break-inside: avoid; }
-  dt { float: left; width: 14rem; }
-  dd { margin-left: 15rem; }
+  dl > .named-values { --name-width: 15rem; display: flow-root; }
+  dt { padding-right: 1rem; }
 }

@@ -50,7 +50,7 @@ pub view Ledger(done: Calculation) {
 }
 
 view Row(title: Str, note: Str, children: view(), ...div) {
-  <div ...>
+  <div class="named-values" ...>
     <dt>{title} " " <small>{note}</small></dt>
     <dd>children()</dd>
   </div>

@@ -18,9 +18,9 @@ dl { display: grid; grid-template-columns: max-content minmax(0, 1fr); gap: 0.2r
 dt { color: var(--muted-foreground); }
 dd { margin: 0; }
 
+/* On paper, style.css lays out .named-values without a grid, and says why. */
 @media print {
-  #packed, dl { break-inside: avoid; }
-  dl { display: block; }
-  dt { float: left; clear: left; width: 8rem; }
-  dd { margin: 0 0 0.2rem 8rem; }
+  #packed { break-inside: avoid; }
+  .named-values { --name-width: 8rem; }
+  dd { margin-bottom: 0.2rem; }
 }

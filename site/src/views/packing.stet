@@ -20,7 +20,7 @@ pub view Packed(float: Float) {
 }
 
 pub view Worth(rounding: Rounding) {
-  <dl id="worth">
+  <dl id="worth" class="named-values">
     <dt>"Stored value"</dt>
     <dd><Stored float={rounding.stored} has_hint={true}/></dd>
     <dt>"Rounding error"</dt>
