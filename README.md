@@ -243,7 +243,7 @@ Besides what's named above:
   At several widths they check rules 9 and 22, that the chart, the list and what a program prints
   all fit, and that the step's slider stays still. test/colors.mjs checks that that line, the mark
   and the parts of the number line and the chart stand out, in light, dark and high-contrast colors.
-  test/print.mjs prints to a PDF with backgrounds off, and finds the line's ticks, arrows and blue
+  test/paper_shapes.mjs prints to a PDF with backgrounds off, and finds the line's ticks, arrows and blue
   stretch there, and the chart's points and lines. test/page_breaks.mjs reads where the text lands
   in 110 PDFs, with breaks all down the page, and checks that none overlaps and no doubling is cut.
 

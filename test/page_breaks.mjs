@@ -4,6 +4,7 @@ import { closeBrowser, openTab } from "./support/browser.mjs";
 import { hasArea, intersection, papers, printText } from "./support/paper.mjs";
 
 const squeeze = (text) => text.replace(/\s/g, "");
+const withTimes = (query, times) => query.replace(/times=\d+/, `times=${times}`);
 
 // Other fonts and other numbers move the breaks. So these pages are pushed down the paper a little
 // at a time, until a break has come at every part of them. The second has long numbers, and a
@@ -86,8 +87,8 @@ try {
   }
 
   for (const example of await (await openTab("/")).run(examples)) {
-    for (const times of ["$&", "times=2", "times=3"]) {
-      const address = `/${example.replace(/times=\d+/, times)}`;
+    for (const query of [example, withTimes(example, 2), withTimes(example, 3)]) {
+      const address = `/${query}`;
       const tab = await openTab(address);
       for (const paper in papers) await check(tab, paper, address);
       await tab.call("Page.close");

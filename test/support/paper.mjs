@@ -1,5 +1,6 @@
-// Prints a tab with backgrounds off, and reads back where the text landed. It knows just as much of
-// PDF as Chromium writes: one step to a line, with each font and form named by its object's number.
+// Prints a tab with backgrounds off, and reads back its text or its shapes. It knows just as much
+// of PDF as Chromium writes: one operator to a line, with each font and form named by its object's
+// number.
 import { inflateSync } from "node:zlib";
 
 // These are in inches.
@@ -11,12 +12,17 @@ export const papers = {
 // How high a line of letters is, and how far they hang below it, as shares of the font's size.
 const [height, descent] = [0.95, 0.2];
 
+// Returns the body of each object in the PDF, by its number.
+async function print(tab, paper) {
+  const { data } = await tab.call("Page.printToPDF", { printBackground: false, ...papers[paper] });
+  const found = atob(data).matchAll(/^(\d+) 0 obj\n(.*?)\nendobj$/gms);
+  return new Map([...found].map(([, number, body]) => [number, body]));
+}
+
 // Returns the pages in order. Each lists its pieces of text in the order that they're drawn, with
 // their edges in points from the page's bottom left corner.
 export async function printText(tab, paper) {
-  const { data } = await tab.call("Page.printToPDF", { printBackground: false, ...papers[paper] });
-  const found = atob(data).matchAll(/^(\d+) 0 obj\n(.*?)\nendobj$/gms);
-  const objects = new Map([...found].map(([, number, body]) => [number, body]));
+  const objects = await print(tab, paper);
   const fonts = new Map();
   const pdf = {
     linked: (body, key) => objects.get(body.match(`/${key} \\[?(\\d+) 0 R`)[1]),
@@ -28,6 +34,13 @@ export async function printText(tab, paper) {
   return [...objects.values()]
     .filter((body) => body.startsWith("<</Type /Page\n"))
     .map((page) => readText(pdf, pdf.linked(page, "Contents"), start));
+}
+
+// Returns the filled rectangles and the solid paths of all the pages, with sizes in CSS pixels.
+export async function printShapes(tab, paper) {
+  const objects = await print(tab, paper);
+  const drawings = [...objects.values()].filter(isPacked).map(unpack);
+  return { rectangles: filledRectangles(drawings), paths: solidPaths(drawings) };
 }
 
 export function intersection(a, b) {
@@ -42,9 +55,12 @@ export function intersection(a, b) {
 // Whether a box is more than a hair wide and high.
 export const hasArea = (box) => box.right - box.left > 1 && box.top - box.bottom > 1;
 
+// A PDF keeps its drawing in compressed streams.
+const isPacked = (body) => body.split("stream\n", 1)[0].includes("/FlateDecode");
+
 function unpack(body) {
-  const [, head, stream] = body.match(/^(.*?)stream\n(.*)$/s);
-  if (!head.includes("/FlateDecode")) return stream;
+  const [, stream] = body.match(/stream\n(.*)$/s);
+  if (!isPacked(body)) return stream;
   return inflateSync(Buffer.from(stream, "latin1")).toString("latin1");
 }
 
@@ -109,21 +125,21 @@ function readText(pdf, drawing, start) {
   let rectangle, font, size, piece, along;
   for (const line of unpack(drawing).split("\n")) {
     const words = line.split(" ");
-    const step = words.at(-1);
+    const operator = words.at(-1);
     const numbers = () => words.slice(0, -1).map(Number);
-    if (step === "q") saved.push({ matrix, clip });
-    if (step === "Q") ({ matrix, clip } = saved.pop());
-    if (step === "cm") matrix = within(numbers(), matrix);
+    if (operator === "q") saved.push({ matrix, clip });
+    if (operator === "Q") ({ matrix, clip } = saved.pop());
+    if (operator === "cm") matrix = within(numbers(), matrix);
     if (line.startsWith("W") && rectangle) clip = intersection(clip, rectangle);
-    rectangle = step === "re" && place(matrix, ...numbers());
-    if (step === "Do") pieces.push(...readText(pdf, pdf.named(words[0]), { matrix, clip }));
-    if (step === "Tf") [font, size] = [pdf.font(words[0]), Number(words[1])];
-    if (step === "Tm") {
+    rectangle = operator === "re" && place(matrix, ...numbers());
+    if (operator === "Do") pieces.push(...readText(pdf, pdf.named(words[0]), { matrix, clip }));
+    if (operator === "Tf") [font, size] = [pdf.font(words[0]), Number(words[1])];
+    if (operator === "Tm") {
       [piece, along] = [{ text: "", matrix: within(numbers(), matrix) }, 0];
       pieces.push(piece);
     }
     if (words[2] === "Td") along += Number(words[0]);
-    if (step === "Tj") {
+    if (operator === "Tj") {
       piece.from ??= along;
       let end = along;
       for (const glyph of font(words.at(-2).slice(1, -1))) {
@@ -135,4 +151,41 @@ function readText(pdf, drawing, start) {
     }
   }
   return pieces.filter((found) => found.text.trim() !== "" && hasArea(found));
+}
+
+const readColor = (shares) => shares.map((share) => Math.round(share * 255));
+
+// "R G B rg" picks a color, and "X Y WIDTH HEIGHT re" and then "f" fill a rectangle.
+function filledRectangles(drawings) {
+  const rectangles = [];
+  for (const drawing of drawings) {
+    let color = [0, 0, 0];
+    for (const found of drawing.matchAll(/(\S+) (\S+) (\S+) rg$|(\S+) (\S+) re\nf$/gm)) {
+      if (found[1]) color = readColor(found.slice(1, 4));
+      else if (Number(found[4]) > 0) rectangles.push({ height: Number(found[5]), color });
+    }
+  }
+  return rectangles;
+}
+
+const spread = (places) => Math.max(...places) - Math.min(...places);
+
+// A path starts with "X Y m", goes on by "l" for a line or "c" for a curve, and ends with "f" to
+// fill it or "S" to stroke it. Dotted lines, which set their pattern with "d", are left out.
+function solidPaths(drawings) {
+  const paths = [];
+  let color, isDotted;
+  const operators = /(\S+) (\S+) (\S+) rg$|^(.* m\n(?:.* [lc]\n)+)(?:h\n)?([fS])$|\] \S+ (d)$/gm;
+  for (const found of drawings.join("\n").matchAll(operators)) {
+    if (found[1]) color = readColor(found.slice(1, 4));
+    else if (found[6]) isDotted = true;
+    else {
+      const corners = [...found[4].matchAll(/(\S+) (\S+) [mlc]$/gm)];
+      const [width, height] = [1, 2].map((axis) => spread(corners.map((corner) => corner[axis])));
+      const paint = found[5] === "f" ? "fill" : "stroke";
+      if (!isDotted) paths.push({ paint, width, height, color });
+      isDotted = false;
+    }
+  }
+  return paths;
 }
