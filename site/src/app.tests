@@ -11,6 +11,23 @@ test "the page opens on a tenth plus two tenths" {
   expect tab.texts(css("#answer dd")) == ["0.3", "0.30078125", "0.301"]
 }
 
+test "the example in README.md runs as it's shown" {
+  tab = open_tab("/?a=0.1&op=add&b=0.2&scale=4&precision=8")
+  expect tab.texts(css("#answer dd")) == ["0.3", "0.30078125", "0.301"]
+  expect tab.texts(css("#answer mark")) == ["78125"]
+  expect tab.texts(css("#ledger dd")) == [
+    "0.3",
+    "+0.00029296875",
+    "0.10009765625 + 0.2001953125 = 0.30029296875",
+    "+0.00048828125",
+    "0.30078125",
+    "+0.00078125",
+  ]
+
+  tab.click("Double")
+  expect tab.texts(css("#printed-answer")) == ["0.30000000000000004"]
+}
+
 test "nothing is cut off or spills sideways on a phone, however long the numbers" {
   set_time_limit(120s)
   tab = open_tab("/")

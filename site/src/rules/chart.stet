@@ -16,7 +16,8 @@ table Side | sign: Int {
   below    | -1
 }
 
-// The claim on the chart's ends goes by these signs too, so it wouldn't notice if they were swapped.
+// The claim on the chart's ends goes by these signs too, so it wouldn't notice if they were
+// swapped.
 claim Side.above.sign == 1 and Side.below.sign == -1
 
 pub data Total { step: Int, error: Ratio }
